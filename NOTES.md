@@ -1,0 +1,30 @@
+# Notes
+
+## Open questions
+1. **Two of the spec's rules can disagree, by up to half a micro-cent. Which should win?** A premium
+   is rounded half-to-even, and it also never exceeds the original premium scaled by the fraction of
+   the limit reinstated. But reinstating 3 micro-cents at a rate of 50% on the first day costs exactly
+   1.5, which is also that ceiling, and half-to-even makes it 2. Here the rounding wins, as it's what
+   an auditor recomputes, and the ceiling is read as an amount of money, rounded the same way. The two
+   rules agree whenever the ceiling is a whole number of micro-cents, as it is for amounts in whole
+   cents at a rate of up to six decimal places.
+2. **Is "the premium rate" a rate on line?** It's taken to be, since the spec has no other way to state
+   the original premium: that premium is the rate times the limit, and every reinstatement is charged
+   at 100% of it, pro rata.
+3. **Does the day of the loss count as time left?** It does here, so a loss on the first day pays for
+   the whole period, and one on the last day pays for one day.
+4. **Should losses be settled in date order?** The spec speaks of the cover unused when a loss
+   "arrives", so they're settled in the order given, whatever their dates. The order can change which
+   losses recover and which are reinstated, and so the premiums.
+
+## Rules that must always hold
+1. A loss recovers its part above the retention, up to the limit, and never more than the cover that's
+   unused when it arrives.
+2. Recoveries over the whole contract never exceed the limit times one plus the number of
+   reinstatements.
+3. Nobody pays to reinstate more than the loss used up, or more than the reinstatements allow.
+4. Each reinstatement premium is its exact value rounded once, half-to-even, so it's within half a
+   micro-cent of that value.
+5. No reinstatement premium exceeds the original premium scaled by the fraction of the limit
+   reinstated (see question 1).
+6. A loss that's refused changes nothing.
