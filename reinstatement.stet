@@ -41,6 +41,29 @@ TermsError is Shown {
   }
 }
 
+// The amount is the whole loss, before the retention is taken off.
+pub data Loss { date: Date, amount: Money }
+
+pub type LossError = negative_amount | outside_period
+
+LossError is Shown {
+  fn text(self) -> Text {
+    match self {
+      :negative_amount => "a loss can't be negative"
+      :outside_period => "the loss is dated outside the contract period"
+    }
+  }
+}
+
+pub data Settlement {
+  // What the layer pays for this loss.
+  recovery: Money,
+  // How much of the recovery is restored to the cover.
+  reinstated: Money,
+  // The most that the rest of the contract can pay, counting the reinstatements that remain.
+  cover_left: Money,
+}
+
 // A contract that's in force, and what it has paid so far.
 pub type Layer { pub readonly terms: Terms, pub readonly recovered: Money }
   claim @terms.is_valid()
@@ -68,6 +91,49 @@ pub fn Layer.cover_left(self) -> Money {
 // The most that the next loss can recover. It's the whole limit until the reinstatements run out.
 pub fn Layer.cover_for_next_loss(self) -> Money { min(@terms.limit, @cover_left()) }
 
+// Pays a loss, and reinstates as much of the cover as the contract still allows. Losses use up the
+// cover in the order that they're settled, whatever their dates.
+pub fn Layer.settle(edit self, loss: Loss) -> Settlement fails LossError {
+  spec terms = old @terms
+  spec unused = terms.total_cover() - old @recovered.units
+  spec reinstatable = max(terms.limit.units * terms.reinstatements - old @recovered.units, 0)
+
+  claim succeeds == (loss.amount >= 0 and @terms.first_day <= loss.date <= @terms.last_day)
+  claim if fails { identical(self, old self) }
+  claim @terms == terms
+  claim if succeeds {
+    result.recovery.units == min(@terms.part_in_layer(loss), unused)
+      and result.reinstated.units == min(result.recovery.units, reinstatable)
+      and result.cover_left.units == unused - result.recovery.units
+      and @recovered == old @recovered + result.recovery
+  }
+
+  // The layer never pays cover that it doesn't have, or any of the retention.
+  claim if succeeds {
+    0 <= result.recovery <= (old self).cover_for_next_loss() <= @terms.limit
+  }
+
+  claim if succeeds and result.recovery > 0 { loss.amount - result.recovery >= @terms.retention }
+
+  // Whatever is reinstated was used by this loss, and is there for the next one.
+  claim if succeeds {
+    0 <= result.reinstated <= result.recovery
+      and @cover_for_next_loss()
+        == (old self).cover_for_next_loss() - result.recovery + result.reinstated
+  }
+
+  if loss.amount < 0 { fail :negative_amount }
+  if not (@terms.first_day <= loss.date <= @terms.last_day) { fail :outside_period }
+
+  available = @cover_for_next_loss()
+  in_reserve = @cover_left() - available
+  recovery = min(max(loss.amount - @terms.retention, 0), available)
+  reinstated = min(recovery, in_reserve)
+  @recovered += recovery
+
+  Settlement { recovery, reinstated, cover_left: @cover_left() }
+}
+
 // The claims are written in terms of these definitions, whose arithmetic is exact and unbounded.
 // Amounts are in micro-cents.
 
@@ -80,3 +146,7 @@ pub spec fn Terms.is_valid(self) -> Bool {
 }
 
 pub spec fn Terms.total_cover(self) -> Int { @limit.units * (1 + @reinstatements) }
+
+pub spec fn Terms.part_in_layer(self, loss: Loss) -> Int {
+  min(max(loss.amount.units - @retention.units, 0), @limit.units)
+}
