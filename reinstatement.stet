@@ -6,9 +6,17 @@ must be proved
 must not panic
 
 import time { Date }
+import u128 { U128 }
+import ./rounding { divide_half_even, is_half_even }
 
 // An amount in dollars, or any currency of 100 cents. Its `units` are micro-cents.
 pub type Money = Decimal(8)
+
+// A fraction, so 12.5% is 0.125.
+pub type Rate = Decimal(12)
+
+// The `units` in a Rate of 1.
+const rate_scale = 1_000_000_000_000
 
 pub data Terms {
   // The part of each loss that the layer doesn't pay.
@@ -17,6 +25,8 @@ pub data Terms {
   limit: Money,
   // How many times over the limit can be restored after it's used.
   reinstatements: Int,
+  // The rate on line: the original premium is this times the limit.
+  rate: Rate,
   // The contract covers both of these days.
   first_day: Date,
   last_day: Date,
@@ -26,8 +36,10 @@ pub type TermsError =
   | negative_retention
   | limit_not_positive
   | negative_reinstatements
+  | negative_rate
   | ends_before_it_starts
   | cover_too_large
+  | premium_too_large
 
 TermsError is Shown {
   fn text(self) -> Text {
@@ -35,8 +47,10 @@ TermsError is Shown {
       :negative_retention => "the retention can't be negative"
       :limit_not_positive => "the limit must be more than zero"
       :negative_reinstatements => "the number of reinstatements can't be negative"
+      :negative_rate => "the rate can't be negative"
       :ends_before_it_starts => "the contract's last day is before its first"
       :cover_too_large => "the limit and its reinstatements add up to more than Money can hold"
+      :premium_too_large => "the rate times the limit is more than Money can hold"
     }
   }
 }
@@ -60,6 +74,8 @@ pub data Settlement {
   recovery: Money,
   // How much of the recovery is restored to the cover.
   reinstated: Money,
+  // What's owed for restoring it.
+  premium: Money,
   // The most that the rest of the contract can pay, counting the reinstatements that remain.
   cover_left: Money,
 }
@@ -76,9 +92,23 @@ pub fn Layer.new(terms: Terms) -> Layer fails TermsError {
   if terms.retention < 0 { fail :negative_retention }
   if terms.limit <= 0 { fail :limit_not_positive }
   if terms.reinstatements < 0 { fail :negative_reinstatements }
+  if terms.rate < 0 { fail :negative_rate }
   if terms.last_day < terms.first_day { fail :ends_before_it_starts }
   if terms.reinstatements >= Int.max_value() / terms.limit.units { fail :cover_too_large }
+
+  // No reinstatement costs more than the original premium, so this keeps every premium in range.
+  most_premium = u128.mul_wide(u64(Int.max_value()), rate_scale)
+  if terms.at_rate(terms.limit) > most_premium { fail :premium_too_large }
+
   Layer { terms, recovered: 0 }
+}
+
+// The rate times the limit, rounded half-to-even. Reinstatement premiums start from the unrounded
+// product, and not from this.
+pub fn Layer.original_premium(self) -> Money {
+  claim is_half_even(result.units, @terms.rate.units * @terms.limit.units, rate_scale)
+
+  Money.units(divide_half_even(@terms.at_rate(@terms.limit), rate_scale))
 }
 
 // The most that the rest of the contract can pay, counting the reinstatements that remain.
@@ -108,6 +138,10 @@ pub fn Layer.settle(edit self, loss: Loss) -> Settlement fails LossError {
       and @recovered == old @recovered + result.recovery
   }
 
+  claim if succeeds {
+    terms.is_premium(result.premium, result.reinstated, loss.date)
+  }
+
   // The layer never pays cover that it doesn't have, or any of the retention.
   claim if succeeds {
     0 <= result.recovery <= (old self).cover_for_next_loss() <= @terms.limit
@@ -129,9 +163,43 @@ pub fn Layer.settle(edit self, loss: Loss) -> Settlement fails LossError {
   in_reserve = @cover_left() - available
   recovery = min(max(loss.amount - @terms.retention, 0), available)
   reinstated = min(recovery, in_reserve)
+  premium = @terms.premium_for(reinstated, loss.date)
   @recovered += recovery
 
-  Settlement { recovery, reinstated, cover_left: @cover_left() }
+  Settlement { recovery, reinstated, premium, cover_left: @cover_left() }
+}
+
+// The price of an amount of cover, from a date to the end of the contract. The limit cancels out of
+// (rate * limit) * (amount / limit) * (days left / days), which keeps the product within 128 bits.
+fn Terms.premium_for(self, amount: Money, from: Date) -> Money {
+  proved require @is_valid(), 0 <= amount <= @limit, @first_day <= from <= @last_day
+
+  claim @is_premium(result, amount, from)
+
+  days = time.days_between(@first_day, @last_day) + 1
+  days_left = time.days_between(from, @last_day) + 1
+  for_whole_period = @at_rate(amount)
+  prove 1 <= days_left <= days
+  proof mul_monotonic(amount.units, @limit.units, @rate.units)
+  prove for_whole_period.value() <= Int.max_value() * rate_scale
+  proof mul_monotonic(for_whole_period.value(), Int.max_value() * rate_scale, days_left)
+  money_days = for_whole_period.checked_mul(U128 { low: u64(days_left) }) else never
+  prove money_days.value() <= Int.max_value() * rate_scale * days
+  premium = divide_half_even(money_days, rate_scale * u64(days))
+  proof rounding.common_factor_is_ignored(
+    premium,
+    money_days.value(),
+    rate_scale * days,
+    @limit.units,
+  )
+  Money.units(premium)
+}
+
+// The amount times the rate, unrounded, in units of 1 / rate_scale of a micro-cent.
+fn Terms.at_rate(self, amount: Money) -> U128 {
+  proved require amount >= 0, @rate >= 0
+
+  u128.mul_wide(u64(amount.units), u64(@rate.units))
 }
 
 // The claims are written in terms of these definitions, whose arithmetic is exact and unbounded.
@@ -141,12 +209,27 @@ pub spec fn Terms.is_valid(self) -> Bool {
   @retention >= 0
     and @limit > 0
     and @reinstatements >= 0
+    and @rate >= 0
     and @first_day <= @last_day
     and @total_cover() <= Int.max_value()
+    and @rate.units * @limit.units <= Int.max_value() * rate_scale
 }
 
 pub spec fn Terms.total_cover(self) -> Int { @limit.units * (1 + @reinstatements) }
 
 pub spec fn Terms.part_in_layer(self, loss: Loss) -> Int {
   min(max(loss.amount.units - @retention.units, 0), @limit.units)
+}
+
+// Counts both the date and the contract's last day.
+pub spec fn Terms.days_from(self, date: Date) -> Int { time.days_between(date, @last_day) + 1 }
+
+// Whether `premium` is the original premium, times the fraction of the limit that's reinstated,
+// times the fraction of the period that's left, rounded once.
+pub spec fn Terms.is_premium(self, premium: Money, reinstated: Money, date: Date) -> Bool {
+  is_half_even(
+    premium.units,
+    (@rate.units * @limit.units) * reinstated.units * @days_from(date),
+    rate_scale * @limit.units * @days_from(@first_day),
+  )
 }

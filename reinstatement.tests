@@ -1,10 +1,11 @@
 import time { Date }
 
-// $5 million in excess of $1 million, with one reinstatement.
+// $5 million in excess of $1 million, with one reinstatement, at an original premium of $365,000.
 const usual = Terms {
   retention: 1_000_000,
   limit: 5_000_000,
   reinstatements: 1,
+  rate: 0.073,
   first_day: Date { year: 2027, month: 1, day: 1 },
   last_day: Date { year: 2027, month: 12, day: 31 },
 }
@@ -24,6 +25,8 @@ test "terms that can't be priced are refused" {
   expect Layer.new(Terms { ..usual, retention: -0.00000001 }) fails :negative_retention
   expect Layer.new(Terms { ..usual, limit: each(0, -1) }) fails :limit_not_positive
   expect Layer.new(Terms { ..usual, reinstatements: -1 }) fails :negative_reinstatements
+  expect Layer.new(Terms { ..usual, rate: -0.000000000001 }) fails :negative_rate
+  expect Layer.new(Terms { ..usual, rate: 20_000 }) fails :premium_too_large
   expect Layer.new(Terms { ..usual, last_day: day("2026-12-31") }) fails :ends_before_it_starts
   expect Layer.new(Terms { ..usual, limit: most_money }) fails :cover_too_large
   expect Layer.new(Terms { ..usual, reinstatements: Int.max_value() }) fails :cover_too_large
@@ -64,6 +67,7 @@ test "losses use up the reinstatement, and then the cover" {
 
   expect settlements.map(each => each.recovery) == [4_000_000, 4_000_000, 2_000_000, 0]
   expect settlements.map(each => each.reinstated) == [4_000_000, 1_000_000, 0, 0]
+  expect settlements.map(each => each.premium) == [171_200, 42_800, 0, 0]
   expect settlements.map(each => each.cover_left) == [6_000_000, 2_000_000, 0, 0]
   expect layer.recovered == 10_000_000
 }
@@ -87,4 +91,60 @@ test "a loss that's refused changes nothing" {
   expect layer.settle(loss(outside, 2_000_000)) fails :outside_period
   expect layer.settle(loss("2027-06-01", -0.00000001)) fails :negative_amount
   expect layer == Layer.new(usual)
+}
+
+// The premium for a contract's first loss, of which `in_layer` is above the retention.
+fn first_premium(terms: Terms, date: Str, in_layer: Money) -> Money {
+  var layer = Layer.new(terms)
+  layer.settle(loss(date, terms.retention + in_layer)).premium
+}
+
+test "the premium is pro rata to the amount and to the days left" {
+  expect Layer.new(usual).original_premium() == 365_000
+  expect first_premium(usual, "2027-01-01", 5_000_000) == 365_000
+  expect first_premium(usual, "2027-01-01", 1_000_000) == 73_000
+  expect first_premium(usual, "2027-01-02", 5_000_000) == 364_000
+  expect first_premium(usual, "2027-12-31", 5_000_000) == 1_000
+  expect first_premium(usual, "2027-12-31", 1_000_000) == 200
+  expect first_premium(Terms { ..usual, rate: 0 }, "2027-01-01", 5_000_000) == 0
+}
+
+test "a period has its actual number of days" {
+  leap_year = Terms { ..usual, first_day: day("2028-01-01"), last_day: day("2028-12-31") }
+  expect first_premium(leap_year, "2028-02-29", 5_000_000) == 306_161.20218579  // 307 of 366 days
+
+  one_day = Terms { ..usual, last_day: usual.first_day }
+  expect first_premium(one_day, "2027-01-01", 5_000_000) == 365_000
+}
+
+test "a premium is rounded only once" {
+  // Half of 5 micro-cents for 3 days of 5 is 1.5. Rounding 2.5 first would give 1.2, and so 1.
+  terms = Terms { ..usual, limit: Money.units(5), rate: 0.5, last_day: day("2027-01-05") }
+  expect Layer.new(terms).original_premium().units == 2
+  expect first_premium(terms, "2027-01-03", Money.units(5)).units == 2
+}
+
+// This is the first open question in NOTES.md.
+test "a tie goes to the even micro-cent, even past the unrounded ceiling" {
+  terms = Terms { ..usual, rate: 0.5 }
+  expect first_premium(terms, "2027-01-01", Money.units(1)).units == 0
+  expect first_premium(terms, "2027-01-01", Money.units(3)).units == 2
+  expect first_premium(terms, "2027-01-01", Money.units(5)).units == 2
+}
+
+test "the largest premium over the longest period is exact" {
+  terms = Terms {
+    retention: 0,
+    limit: Money.units(Int.max_value() / 7),
+    reinstatements: 6,
+    rate: 7,
+    first_day: day("0000-01-01"),
+    last_day: day("9999-12-31"),
+  }
+
+  expect Layer.new(terms).original_premium() == most_money
+  expect first_premium(terms, "0000-01-01", most_money) == most_money
+  expect first_premium(terms, "0000-01-02", most_money).units == 9_223_369_511_581_283_030
+  expect first_premium(terms, "9999-12-31", most_money).units == 2_525_273_492_777
+  expect Layer.new(Terms { ..terms, rate: 7.000000000001 }) fails :premium_too_large
 }

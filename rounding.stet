@@ -22,3 +22,15 @@ pub fn divide_half_even(numerator: U128, denominator: u64) -> Int {
   is_tie = distance_up == distance_down
   if distance_up < distance_down or (is_tie and below % 2 == 1) { below + 1 } else { below }
 }
+
+// A fraction rounds the same way in any terms.
+pub proof fn common_factor_is_ignored(rounded: Int, numerator: Int, denominator: Int, factor: Int) {
+  require factor > 0
+
+  claim is_half_even(rounded, numerator * factor, denominator * factor)
+    == is_half_even(rounded, numerator, denominator)
+
+  error = rounded * denominator - numerator
+  prove rounded * (denominator * factor) - numerator * factor == error * factor
+  prove (error * factor).abs() == error.abs() * factor
+}
