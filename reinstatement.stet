@@ -149,6 +149,11 @@ pub fn Layer.settle(edit self, loss: Loss) -> Settlement fails LossError {
 
   claim if succeeds and result.recovery > 0 { loss.amount - result.recovery >= @terms.retention }
 
+  // A premium is never a refund, and is never more than the whole period would have cost.
+  claim if succeeds {
+    result.premium >= 0 and terms.is_within_ceiling(result.premium, result.reinstated)
+  }
+
   // Whatever is reinstated was used by this loss, and is there for the next one.
   claim if succeeds {
     0 <= result.reinstated <= result.recovery
@@ -175,6 +180,7 @@ fn Terms.premium_for(self, amount: Money, from: Date) -> Money {
   proved require @is_valid(), 0 <= amount <= @limit, @first_day <= from <= @last_day
 
   claim @is_premium(result, amount, from)
+  claim result >= 0 and @is_within_ceiling(result, amount)
 
   days = time.days_between(@first_day, @last_day) + 1
   days_left = time.days_between(from, @last_day) + 1
@@ -192,6 +198,7 @@ fn Terms.premium_for(self, amount: Money, from: Date) -> Money {
     rate_scale * days,
     @limit.units,
   )
+  proof @stays_within_ceiling(Money.units(premium), amount, days_left, days)
   Money.units(premium)
 }
 
@@ -232,4 +239,43 @@ pub spec fn Terms.is_premium(self, premium: Money, reinstated: Money, date: Date
     (@rate.units * @limit.units) * reinstated.units * @days_from(date),
     rate_scale * @limit.units * @days_from(@first_day),
   )
+}
+
+// The ceiling is the original premium times the fraction of the limit that's reinstated, which
+// comes to the rate times the amount. It's rounded as a premium is, for the reason given in
+// NOTES.md.
+pub spec fn Terms.is_within_ceiling(self, premium: Money, reinstated: Money) -> Bool {
+  every ceiling: Int {
+    if is_half_even(ceiling, @rate.units * reinstated.units, rate_scale) {
+      premium.units <= ceiling
+    }
+  }
+}
+
+proof fn Terms.stays_within_ceiling(
+  self,
+  premium: Money,
+  amount: Money,
+  days_left: Int,
+  days: Int,
+) {
+  require @rate >= 0, amount >= 0, 1 <= days_left <= days
+  require is_half_even(premium.units, @rate.units * amount.units * days_left, rate_scale * days)
+
+  claim @is_within_ceiling(premium, amount)
+
+  full_price = @rate.units * amount.units
+  mul_monotonic(days_left, days, full_price)
+  prove every ceiling: Int {
+    if is_half_even(ceiling, full_price, rate_scale) { premium.units <= ceiling }
+  } by {
+    rounding.common_factor_is_ignored(ceiling, full_price, rate_scale, days)
+    rounding.order_is_kept(
+      premium.units,
+      ceiling,
+      full_price * days_left,
+      full_price * days,
+      rate_scale * days,
+    )
+  }
 }
