@@ -1,0 +1,118 @@
+// Compares the package with a plain ledger, which keeps the cover and the reinstatements apart as
+// an analyst would, and shares no arithmetic with it.
+import reinstatement { Layer, Loss, Money, Rate, Terms }
+import time { Date }
+
+// Amounts are in micro-cents, and rates in trillionths. Days count from 0, the contract's first.
+data Contract { retention: Int, limit: Int, reinstatements: Int, rate: Int, days: Int }
+data Claim { day: Int, amount: Int }
+
+const trillion = 1_000_000_000_000
+const first_day = Date { year: 0, month: 1, day: 1 }
+
+fn date_of(day: Int) -> Date { first_day.plus_days(day) else panic("past the year 9999") }
+
+fn new_layer(contract: Contract) -> Layer {
+  Layer.new(Terms {
+    retention: Money.units(contract.retention),
+    limit: Money.units(contract.limit),
+    reinstatements: contract.reinstatements,
+    rate: Rate.units(contract.rate),
+    first_day,
+    last_day: date_of(contract.days - 1),
+  })
+}
+
+// Rounds a half up, and then steps back if that was a tie that landed on an odd number.
+fn nearest(numerator: i128, denominator: i128) -> i128 {
+  rounded = (2 * numerator + denominator) / (2 * denominator)
+  was_tie = (2 * numerator + denominator) % (2 * denominator) == 0
+  if was_tie { rounded - rounded % 2 } else { rounded }
+}
+
+fn expect_agreement(contract: Contract, claims: [Claim]) {
+  var layer = new_layer(contract)
+  var cover = contract.limit, reinstatable = contract.limit * contract.reinstatements
+  expect layer.original_premium().units == nearest(i128(contract.rate) * contract.limit, trillion)
+
+  for each_claim in claims {
+    Claim { day, amount } = each_claim
+    recovery = if amount > contract.retention { min(amount - contract.retention, cover) } else { 0 }
+    reinstated = min(recovery, reinstatable)
+    cover += reinstated - recovery
+    reinstatable -= reinstated
+    premium = nearest(
+      i128(contract.rate) * reinstated * (contract.days - day),
+      i128(trillion) * contract.days,
+    )
+
+    settlement = layer.settle(Loss { date: date_of(day), amount: Money.units(amount) })
+    expect settlement.recovery.units == recovery
+    expect settlement.reinstated.units == reinstated
+    expect settlement.premium.units == premium
+    expect settlement.cover_left.units == cover + reinstatable
+    expect layer.cover_for_next_loss().units == cover
+  }
+}
+
+// Numbers this small make ties common, and run out of cover.
+test "every small contract agrees with the ledger" {
+  contract = Contract {
+    retention: each(0, 2),
+    limit: each(1, 3, 5),
+    reinstatements: each(0..3),
+    rate: each(0, trillion / 2, trillion, 3 * trillion / 2),
+    days: each(1, 3, 4),
+  }
+
+  for first in 0..8 {
+    for second in 0..8 {
+      amounts = [first, second, first, 7, second]
+      claims =
+        List.filled_by(5, i => Claim { day: (first + i) % contract.days, amount: amounts[i] })
+      expect_agreement(contract, claims)
+    }
+  }
+}
+
+type Natural = Int where it >= 0
+type Positive = Int where it >= 1
+type Days = Int where 1 <= it <= 3_652_425  // The years 0 to 9999.
+
+test "any contract agrees with the ledger, or is too large for Money" (
+  retention: Natural,
+  limit: Positive,
+  reinstatements: Natural,
+  rate: Natural,
+  days: Days,
+  losses: List<(Natural, Natural)>,
+) {
+  contract = Contract { retention, limit, reinstatements, rate, days }
+  if i128(limit) * (i128(reinstatements) + 1) > Int.max_value() {
+    expect new_layer(contract) fails :cover_too_large
+  } else if i128(limit) * rate > i128(Int.max_value()) * trillion {
+    expect new_layer(contract) fails :premium_too_large
+  } else {
+    expect_agreement(contract, losses.map(((day, amount)) => Claim { day: day % days, amount }))
+  }
+}
+
+test "100,000 premiums add up to within a twentieth of a cent of their exact total" {
+  contract = Contract {
+    retention: 0,
+    limit: 500_000_000_000_000,
+    reinstatements: 1000,
+    rate: 123_456_789_123,
+    days: 365,
+  }
+
+  var layer = new_layer(contract), charged: i128 = 0, exact: i128 = 0
+  for i in 0..100_000 {
+    (day, amount) = (i % 365, 1_000_000_007 + i * 77_777_777)
+    charged += layer.settle(Loss { date: date_of(day), amount: Money.units(amount) }).premium.units
+    exact += i128(contract.rate) * amount * (365 - day)
+  }
+
+  denominator = i128(trillion) * 365
+  expect -50_000 * denominator <= charged * denominator - exact <= 50_000 * denominator
+}
