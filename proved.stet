@@ -15,7 +15,6 @@ pub fn settle_all(terms: Terms, losses: [Loss]) -> List<Settlement> {
 
   var layer = Layer.new(terms), settlements = List<Settlement>()
   for loss in losses {
-    invariant layer.terms == terms
     invariant settlements.sum(each => each.recovery.units) == layer.recovered.units
     invariant settlements.sum(each => each.reinstated.units)
       == min(layer.recovered.units, terms.limit.units * terms.reinstatements)

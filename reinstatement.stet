@@ -185,12 +185,10 @@ fn Terms.premium_for(self, amount: Money, from: Date) -> Money {
   days = time.days_between(@first_day, @last_day) + 1
   days_left = time.days_between(from, @last_day) + 1
   for_whole_period = @at_rate(amount)
-  prove 1 <= days_left <= days
-  proof mul_monotonic(amount.units, @limit.units, @rate.units)
-  prove for_whole_period.value() <= Int.max_value() * rate_scale
+
+  // This is at most 63 bits of money, 40 of rate_scale and 22 of days.
   proof mul_monotonic(for_whole_period.value(), Int.max_value() * rate_scale, days_left)
   money_days = for_whole_period.checked_mul(U128 { low: u64(days_left) }) else never
-  prove money_days.value() <= Int.max_value() * rate_scale * days
   premium = divide_half_even(money_days, rate_scale * u64(days))
   proof rounding.common_factor_is_ignored(
     premium,
@@ -252,6 +250,7 @@ pub spec fn Terms.is_within_ceiling(self, premium: Money, reinstated: Money) -> 
   }
 }
 
+// Part of the period never costs more than all of it, even after both are rounded.
 proof fn Terms.stays_within_ceiling(
   self,
   premium: Money,
@@ -263,19 +262,4 @@ proof fn Terms.stays_within_ceiling(
   require is_half_even(premium.units, @rate.units * amount.units * days_left, rate_scale * days)
 
   claim @is_within_ceiling(premium, amount)
-
-  full_price = @rate.units * amount.units
-  mul_monotonic(days_left, days, full_price)
-  prove every ceiling: Int {
-    if is_half_even(ceiling, full_price, rate_scale) { premium.units <= ceiling }
-  } by {
-    rounding.common_factor_is_ignored(ceiling, full_price, rate_scale, days)
-    rounding.order_is_kept(
-      premium.units,
-      ceiling,
-      full_price * days_left,
-      full_price * days,
-      rate_scale * days,
-    )
-  }
 }

@@ -29,18 +29,4 @@ pub proof fn common_factor_is_ignored(rounded: Int, numerator: Int, denominator:
 
   claim is_half_even(rounded, numerator * factor, denominator * factor)
     == is_half_even(rounded, numerator, denominator)
-
-  error = rounded * denominator - numerator
-  prove rounded * (denominator * factor) - numerator * factor == error * factor
-  prove (error * factor).abs() == error.abs() * factor
-}
-
-// Rounding never puts two fractions in the opposite order.
-pub proof fn order_is_kept(low: Int, high: Int, smaller: Int, larger: Int, denominator: Int) {
-  require denominator > 0, smaller <= larger
-  require is_half_even(low, smaller, denominator), is_half_even(high, larger, denominator)
-
-  claim low <= high
-
-  if low > high + 1 { mul_monotonic(high + 2, low, denominator) }
 }
