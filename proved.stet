@@ -31,6 +31,8 @@ pub fn settle_all(terms: Terms, losses: [Loss]) -> List<Settlement> {
 pub fn settle_one(edit layer: Layer, loss: Loss) -> Settlement {
   spec rate = (old layer).terms.rate.units
 
+  claim succeeds
+    == (loss.amount >= 0 and layer.terms.first_day <= loss.date <= layer.terms.last_day)
   claim if succeeds {
     charged = result.premium.units * 1_000_000_000_000
     ceiling = rate * result.reinstated.units

@@ -119,7 +119,13 @@ pub fn Layer.cover_left(self) -> Money {
 }
 
 // The most that the next loss can recover. It's the whole limit until the reinstatements run out.
-pub fn Layer.cover_for_next_loss(self) -> Money { min(@terms.limit, @cover_left()) }
+pub fn Layer.cover_for_next_loss(self) -> Money {
+  spec not_reinstated = max(@recovered.units - @terms.limit.units * @terms.reinstatements, 0)
+
+  claim result.units == @terms.limit.units - not_reinstated
+
+  min(@terms.limit, @cover_left())
+}
 
 // Pays a loss, and reinstates as much of the cover as the contract still allows. Losses use up the
 // cover in the order that they're settled, whatever their dates.
