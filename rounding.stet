@@ -1,4 +1,7 @@
 // The one place where an amount is rounded.
+
+must not panic
+
 import u128 { U128 }
 
 // Whether `rounded` is the whole number nearest to numerator / denominator, and the even one if two
