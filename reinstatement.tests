@@ -148,3 +148,43 @@ test "the largest premium over the longest period is exact" {
   expect first_premium(terms, "9999-12-31", most_money).units == 2_525_273_492_777
   expect Layer.new(Terms { ..terms, rate: 7.000000000001 }) fails :premium_too_large
 }
+
+// The words that a caller would show, or none if the terms are accepted.
+fn terms_refusal(terms: Terms) -> Text? {
+  _ = Layer.new(terms) catch e { return "{e}" }
+  none
+}
+
+test "refused terms are told what's wrong with them" {
+  cases = [
+    (Terms { ..usual, retention: -1 }, "the retention can't be negative"),
+    (Terms { ..usual, limit: 0 }, "the limit must be more than zero"),
+    (Terms { ..usual, reinstatements: -1 }, "the number of reinstatements can't be negative"),
+    (Terms { ..usual, rate: -0.1 }, "the rate can't be negative"),
+    (Terms { ..usual, last_day: day("2026-12-31") }, "the contract's last day is before its first"),
+    (
+      Terms { ..usual, limit: most_money },
+      "the limit and its reinstatements add up to more than Money can hold",
+    ),
+    (Terms { ..usual, rate: 20_000 }, "the rate times the limit is more than Money can hold"),
+  ]
+
+  for (terms, words) in cases { expect terms_refusal(terms) == words }
+  expect cases.size == TermsError.all.size  // A new error needs a case here.
+}
+
+fn loss_refusal(refused: Loss) -> Text? {
+  var layer = Layer.new(usual)
+  _ = layer.settle(refused) catch e { return "{e}" }
+  none
+}
+
+test "a refused loss is told what's wrong with it" {
+  cases = [
+    (loss("2027-06-01", -1), "a loss can't be negative"),
+    (loss("2028-01-01", 1), "the loss is dated outside the contract period"),
+  ]
+
+  for (refused, words) in cases { expect loss_refusal(refused) == words }
+  expect cases.size == LossError.all.size  // A new error needs a case here.
+}
