@@ -89,6 +89,9 @@ pub fn Layer.new(terms: Terms) -> Layer fails TermsError {
   claim succeeds == terms.is_valid()
   claim if succeeds { result.terms == terms and result.recovered == 0 }
 
+  // Nobody is sent to mend a term that's sound.
+  claim if fails error { terms.has_fault(error) }
+
   if terms.retention < 0 { fail :negative_retention }
   if terms.limit <= 0 { fail :limit_not_positive }
   if terms.reinstatements < 0 { fail :negative_reinstatements }
@@ -135,6 +138,8 @@ pub fn Layer.settle(edit self, loss: Loss) -> Settlement fails LossError {
   spec reinstatable = max(terms.limit.units * terms.reinstatements - old @recovered.units, 0)
 
   claim succeeds == (loss.amount >= 0 and @terms.first_day <= loss.date <= @terms.last_day)
+  claim if fails :negative_amount { loss.amount < 0 }
+  claim if fails :outside_period { loss.date < @terms.first_day or loss.date > @terms.last_day }
   claim if fails { identical(self, old self) }
   claim @terms == terms
   claim if succeeds {
@@ -224,6 +229,18 @@ pub spec fn Terms.is_valid(self) -> Bool {
     and @first_day <= @last_day
     and @total_cover() <= Int.max_value()
     and @rate.units * @limit.units <= Int.max_value() * rate_scale
+}
+
+pub spec fn Terms.has_fault(self, error: TermsError) -> Bool {
+  match error {
+    :negative_retention => @retention < 0
+    :limit_not_positive => @limit <= 0
+    :negative_reinstatements => @reinstatements < 0
+    :negative_rate => @rate < 0
+    :ends_before_it_starts => @last_day < @first_day
+    :cover_too_large => @total_cover() > Int.max_value()
+    :premium_too_large => @rate.units * @limit.units > Int.max_value() * rate_scale
+  }
 }
 
 pub spec fn Terms.total_cover(self) -> Int { @limit.units * (1 + @reinstatements) }
