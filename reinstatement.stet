@@ -85,6 +85,9 @@ pub type Layer { pub readonly terms: Terms, pub readonly recovered: Money }
   claim @terms.is_valid()
   claim 0 <= @recovered.units <= @terms.total_cover()
 
+  // The caps are on the whole contract, so no method may forget a payment or change the terms.
+  claim every method { @recovered >= old @recovered and @terms == old @terms }
+
 pub fn Layer.new(terms: Terms) -> Layer fails TermsError {
   claim succeeds == terms.is_valid()
   claim if succeeds { result.terms == terms and result.recovered == 0 }
