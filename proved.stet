@@ -1,5 +1,5 @@
 // Laws about a whole contract, and about what an auditor sees. Nothing imports this file.
-import ./reinstatement { Layer, Loss, Settlement, Terms }
+import ./reinstatement { Layer, Loss, Money, Rate, Settlement, Terms }
 import ./rounding
 
 // Whatever losses arrive, in whatever order, each one that's accepted is settled, and what's handed
@@ -68,23 +68,84 @@ spec fn settles(terms: Terms, settlement: Settlement, loss: Loss, earlier: [Loss
     and terms.is_premium(settlement.premium, settlement.reinstated, loss.date)
 }
 
-// What the rounded ceiling means for the unrounded one, which is the rate times the amount
-// reinstated. Both sides are in trillionths of a micro-cent.
+// What an auditor would recompute. These claims use none of the package's own definitions or
+// constants, so a slip in one of those can't hide here. Amounts are in trillionths of a micro-cent.
 pub fn settle_one(edit layer: Layer, loss: Loss) -> Settlement {
-  spec rate = (old layer).terms.rate.units
+  spec terms = (old layer).terms
+  spec rate = terms.rate.units
+  spec days = terms.last_day.day_number() - terms.first_day.day_number() + 1
+  spec days_gone = loss.date.day_number() - terms.first_day.day_number()
 
   claim succeeds
     == (loss.amount >= 0 and layer.terms.first_day <= loss.date <= layer.terms.last_day)
+
+  claim if succeeds {
+    is_within_half(result.premium.units, rate * result.reinstated.units * (days - days_gone), days)
+  }
+
+  // What the rounded ceiling means for the unrounded one, the rate times the amount reinstated.
   claim if succeeds {
     charged = result.premium.units * 1_000_000_000_000
     ceiling = rate * result.reinstated.units
     charged <= ceiling + if ceiling % 1_000_000_000_000 == 0 { 0 } else { 500_000_000_000 }
   }
 
+  // Reinstating never costs more than the cover did in the first place.
+  claim if succeeds { result.premium <= (old layer).original_premium() }
+
   settlement = layer.settle(loss)
   spec exact = rate * settlement.reinstated.units
+  prove terms.days_from(terms.first_day) == days
+  prove terms.days_from(loss.date) == days - days_gone
+  proof limit_cancels(
+    settlement.premium.units,
+    rate,
+    terms.limit.units,
+    settlement.reinstated.units,
+    days - days_gone,
+    days,
+  )
   spec below = exact / 1_000_000_000_000
   prove rounding.is_half_even(below, exact, 1_000_000_000_000)
     or rounding.is_half_even(below + 1, exact, 1_000_000_000_000)
   settlement
 }
+
+// Whether the premium is within half a micro-cent of its exact value, and is even if it's just that
+// far. The amounts are multiplied by the days in the period, to keep them whole.
+spec fn is_within_half(premium: Int, exact: Int, days: Int) -> Bool {
+  charged = premium * 1_000_000_000_000 * days
+  half = 500_000_000_000 * days
+  exact - half <= charged <= exact + half
+    and (exact - half < charged < exact + half or premium % 2 == 0)
+}
+
+proof fn limit_cancels(
+  premium: Int,
+  rate: Int,
+  limit: Int,
+  amount: Int,
+  days_left: Int,
+  days: Int,
+) {
+  require limit > 0
+  require rounding.is_half_even(
+    premium,
+    (rate * limit) * amount * days_left,
+    1_000_000_000_000 * limit * days,
+  )
+
+  claim is_within_half(premium, rate * amount * days_left, days)
+
+  rounding.common_factor_is_ignored(
+    premium,
+    rate * amount * days_left,
+    1_000_000_000_000 * days,
+    limit,
+  )
+}
+
+// The scales that those claims assume: a micro-cent is a millionth of 0.01, and a rate's units are
+// trillionths.
+claim Money.units(1_000_000) == 0.01
+claim Rate.units(1_000_000_000_000) == 1

@@ -1,5 +1,4 @@
 import time { Date }
-import ./reinstatement { Money }
 
 const terms = Terms {
   retention: 1_000_000,

@@ -132,6 +132,14 @@ test "a tie goes to the even micro-cent, even past the unrounded ceiling" {
   expect first_premium(terms, "2027-01-01", Money.units(5)).units == 2
 }
 
+// So is this. The ceiling starts from the rate times the limit, and not from `original_premium()`.
+test "a premium can pass its share of the original premium once that's been rounded" {
+  // 3 fifths of 2.5 micro-cents is 1.5, where 3 fifths of 2 would be 1.2.
+  terms = Terms { ..usual, limit: Money.units(5), rate: 0.5 }
+  expect Layer.new(terms).original_premium().units == 2
+  expect first_premium(terms, "2027-01-01", Money.units(3)).units == 2
+}
+
 test "the largest premium over the longest period is exact" {
   terms = Terms {
     retention: 0,
