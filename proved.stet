@@ -1,4 +1,7 @@
 // Laws about a whole contract, and about what an auditor sees. Nothing imports this file.
+
+must be proved
+
 import ./reinstatement { Layer, Loss, Money, Rate, Settlement, Terms }
 import ./rounding
 

@@ -4,6 +4,7 @@ pub module
 
 must be proved
 must not panic
+must terminate
 
 import time { Date }
 import u128 { U128 }
