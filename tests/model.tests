@@ -1,16 +1,26 @@
 // Compares the package with a plain ledger, which keeps the cover and the reinstatements apart as
 // an analyst would, and shares no arithmetic with it.
+import random
 import reinstatement { Layer, Loss, Money, Rate, Terms }
 import time { Date }
 
 // Amounts are in micro-cents, and rates in trillionths. Days count from 0, the contract's first.
-data Contract { retention: Int, limit: Int, reinstatements: Int, rate: Int, days: Int }
+data Contract {
+  retention: Int,
+  limit: Int,
+  reinstatements: Int,
+  rate: Int,
+  days: Int,
+  first_day: Date = Date { year: 0, month: 1, day: 1 },
+}
+
 data Claim { day: Int, amount: Int }
 
 const trillion = 1_000_000_000_000
-const first_day = Date { year: 0, month: 1, day: 1 }
 
-fn date_of(day: Int) -> Date { first_day.plus_days(day) else panic("past the year 9999") }
+fn Contract.date_of(self, day: Int) -> Date {
+  @first_day.plus_days(day) else panic("outside the years 0 to 9999")
+}
 
 fn new_layer(contract: Contract) -> Layer {
   Layer.new(Terms {
@@ -18,8 +28,8 @@ fn new_layer(contract: Contract) -> Layer {
     limit: Money.units(contract.limit),
     reinstatements: contract.reinstatements,
     rate: Rate.units(contract.rate),
-    first_day,
-    last_day: date_of(contract.days - 1),
+    first_day: contract.first_day,
+    last_day: contract.date_of(contract.days - 1),
   })
 }
 
@@ -37,6 +47,14 @@ fn expect_agreement(contract: Contract, claims: [Claim]) {
 
   for each_claim in claims {
     Claim { day, amount } = each_claim
+    loss = Loss { date: contract.date_of(day), amount: Money.units(amount) }
+    if amount < 0 or day < 0 or day >= contract.days {
+      before = layer
+      expect layer.settle(loss) fails
+      expect layer == before
+      continue
+    }
+
     recovery = if amount > contract.retention { min(amount - contract.retention, cover) } else { 0 }
     reinstated = min(recovery, reinstatable)
     cover += reinstated - recovery
@@ -46,7 +64,7 @@ fn expect_agreement(contract: Contract, claims: [Claim]) {
       i128(trillion) * contract.days,
     )
 
-    settlement = layer.settle(Loss { date: date_of(day), amount: Money.units(amount) })
+    settlement = layer.settle(loss)
     expect settlement.recovery.units == recovery
     expect settlement.reinstated.units == reinstated
     expect settlement.premium.units == premium
@@ -97,6 +115,35 @@ test "any contract agrees with the ledger, or is too large for Money" (
   }
 }
 
+// Numbers drawn as above seldom use up the reinstatements at a price. These are of a real treaty's
+// size, and the period starts on any day, so it may take in a leap day or the turn of a century.
+test "a treaty agrees with the ledger as its cover runs out, between refused losses" (seed: u64) {
+  var rng = random.new(seed)
+  million = 100_000_000_000_000
+  contract = Contract {
+    retention: rng.below(10 * million),
+    limit: 1 + rng.below(100 * million),
+    reinstatements: rng.below(5),
+    rate: rng.below(trillion),
+    days: 1 + rng.below(1100),
+    first_day: Date.from_day_number(rng.below(50_000)),  // From 1970 to 2106.
+  }
+
+  var claims = List<Claim>()
+  for _ in 0..20 {
+    (day, amount) = (rng.below(contract.days), contract.retention + rng.below(2 * contract.limit))
+    refused = [
+      Claim { day: -1, amount },
+      Claim { day: contract.days, amount },
+      Claim { day, amount: -1 },
+    ]
+    claims.push(refused[rng.below(3)])
+    claims.push(Claim { day, amount })
+  }
+
+  expect_agreement(contract, claims)
+}
+
 test "100,000 premiums add up to within a twentieth of a cent of their exact total" {
   contract = Contract {
     retention: 0,
@@ -109,7 +156,8 @@ test "100,000 premiums add up to within a twentieth of a cent of their exact tot
   var layer = new_layer(contract), charged: i128 = 0, exact: i128 = 0
   for i in 0..100_000 {
     (day, amount) = (i % 365, 1_000_000_007 + i * 77_777_777)
-    charged += layer.settle(Loss { date: date_of(day), amount: Money.units(amount) }).premium.units
+    loss = Loss { date: contract.date_of(day), amount: Money.units(amount) }
+    charged += layer.settle(loss).premium.units
     exact += i128(contract.rate) * amount * (365 - day)
   }
 
