@@ -45,6 +45,12 @@ test "money is read exactly or not at all" {
   expect Money.read(each("0.000000001", "92233720368.54775808")) is none
 }
 
+test "a rate is read exactly or not at all" {
+  expect Rate.read("0.125")?.units == 125_000_000_000
+  expect Rate.read("0.000000000001")?.units == 1
+  expect Rate.read(each("0.0000000000001", "12.5%")) is none
+}
+
 fn loss(date: Str, amount: Money) -> Loss { Loss { date: day(date), amount } }
 
 fn first_recovery(amount: Money) -> Money {
