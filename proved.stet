@@ -71,8 +71,8 @@ spec fn settles(terms: Terms, settlement: Settlement, loss: Loss, earlier: [Loss
     and terms.is_premium(settlement.premium, settlement.reinstated, loss.date)
 }
 
-// What an auditor would recompute. These claims use none of the package's own definitions or
-// constants, so a slip in one of those can't hide here. Amounts are in trillionths of a micro-cent.
+// What an auditor would recompute. These claims use none of the package's spec functions or
+// constants, so a slip in one can't hide here. Exact amounts are in trillionths of a micro-cent.
 pub fn settle_one(edit layer: Layer, loss: Loss) -> Settlement {
   spec terms = (old layer).terms
   spec rate = terms.rate.units
@@ -98,6 +98,8 @@ pub fn settle_one(edit layer: Layer, loss: Loss) -> Settlement {
 
   settlement = layer.settle(loss)
   spec exact = rate * settlement.reinstated.units
+
+  // The package counts back from the last day, and these claims count on from the first.
   prove terms.days_from(terms.first_day) == days
   prove terms.days_from(loss.date) == days - days_gone
   proof limit_cancels(
@@ -123,6 +125,7 @@ spec fn is_within_half(premium: Int, exact: Int, days: Int) -> Bool {
     and (exact - half < charged < exact + half or premium % 2 == 0)
 }
 
+// The package's rounding of the full formula is the auditor's rounding of the short one.
 proof fn limit_cancels(
   premium: Int,
   rate: Int,
@@ -139,13 +142,6 @@ proof fn limit_cancels(
   )
 
   claim is_within_half(premium, rate * amount * days_left, days)
-
-  rounding.common_factor_is_ignored(
-    premium,
-    rate * amount * days_left,
-    1_000_000_000_000 * days,
-    limit,
-  )
 }
 
 // The scales that those claims assume: a micro-cent is a millionth of 0.01, and a rate's units are
