@@ -7,7 +7,9 @@
    1.5, which is also that ceiling, and half-to-even makes it 2. Here the rounding wins, as it's what
    an auditor recomputes, and the ceiling is read as an amount of money, rounded the same way. The two
    rules agree whenever the ceiling is a whole number of micro-cents, as it is for amounts in whole
-   cents at a rate of up to six decimal places.
+   cents at a rate of up to six decimal places. The original premium in that ceiling is the unrounded
+   rate times the limit. With a limit of 5 micro-cents in the example, `original_premium()` rounds 2.5
+   to 2, and three fifths of that would be only 1.2.
 2. **Is "the premium rate" a rate on line?** It's taken to be, since the spec has no other way to state
    the original premium: that premium is the rate times the limit, and every reinstatement is charged
    at 100% of it, pro rata.
@@ -28,3 +30,8 @@
 5. No reinstatement premium exceeds the original premium scaled by the fraction of the limit
    reinstated (see question 1).
 6. A loss that's refused changes nothing.
+7. A layer's terms never change, and what it has recovered never falls.
+8. A refusal names a fault that the terms or the loss really have, in its error and in its words.
+
+## Other rules
+- If terms or a loss have several faults, the refusal names just one of them.
