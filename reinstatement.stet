@@ -164,6 +164,11 @@ pub fn Layer.settle(edit self, loss: Loss) -> Settlement fails LossError {
 
   claim if succeeds and result.recovery > 0 { loss.amount - result.recovery >= @terms.retention }
 
+  // Nor does it leave the insured with more than the retention while there's cover for this loss.
+  claim if succeeds and result.recovery < (old self).cover_for_next_loss() {
+    loss.amount - result.recovery <= @terms.retention
+  }
+
   // A premium is never a refund, and is never more than the whole period would have cost.
   claim if succeeds {
     result.premium >= 0 and terms.is_within_ceiling(result.premium, result.reinstated)
