@@ -146,6 +146,22 @@ test "a premium can pass its share of the original premium once that's been roun
   expect first_premium(terms, "2027-01-01", Money.units(3)).units == 2
 }
 
+// So is this. It takes neither a tie nor a tiny amount.
+test "a first day's premium that rounds up passes the unrounded ceiling" {
+  // The exact premium and the ceiling are both 83,333.301666666.
+  terms = Terms { ..usual, rate: 0.0833333 }
+  expect first_premium(terms, "2027-01-01", 1_000_000.02) == 83_333.30166667
+}
+
+// This is the fourth open question in NOTES.md.
+test "the loss that's given first takes the reinstatement, and its date sets the price" {
+  (january, december) = (loss("2027-01-15", 6_000_000), loss("2027-12-15", 6_000_000))
+  var in_order = Layer.new(usual), out_of_order = Layer.new(usual)
+
+  expect [january, december].map(each => in_order.settle(each).premium) == [351_000, 0]
+  expect [december, january].map(each => out_of_order.settle(each).premium) == [17_000, 0]
+}
+
 test "the largest premium over the longest period is exact" {
   terms = Terms {
     retention: 0,
