@@ -272,8 +272,7 @@ pub spec fn Terms.is_premium(self, premium: Money, reinstated: Money, date: Date
 }
 
 // The ceiling is the original premium times the fraction of the limit that's reinstated, which
-// comes to the rate times the amount. It's rounded as a premium is, for the reason given in
-// NOTES.md.
+// comes to the rate times the amount. It's rounded as a premium is (rule 5 in NOTES.md).
 pub spec fn Terms.is_within_ceiling(self, premium: Money, reinstated: Money) -> Bool {
   every ceiling: Int {
     if is_half_even(ceiling, @rate.units * reinstated.units, rate_scale) {

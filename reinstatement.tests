@@ -130,7 +130,7 @@ test "a premium is rounded only once" {
   expect first_premium(terms, "2027-01-03", Money.units(5)).units == 2
 }
 
-// This is the first open question in NOTES.md.
+// Rounding wins over the ceiling, as NOTES.md says.
 test "a tie goes to the even micro-cent, even past the unrounded ceiling" {
   terms = Terms { ..usual, rate: 0.5 }
   expect first_premium(terms, "2027-01-01", Money.units(1)).units == 0
@@ -138,7 +138,7 @@ test "a tie goes to the even micro-cent, even past the unrounded ceiling" {
   expect first_premium(terms, "2027-01-01", Money.units(5)).units == 2
 }
 
-// So is this. The ceiling starts from the rate times the limit, and not from `original_premium()`.
+// The ceiling starts from the rate times the limit, and not from `original_premium()`.
 test "a premium can pass its share of the original premium once that's been rounded" {
   // 3 fifths of 2.5 micro-cents is 1.5, where 3 fifths of 2 would be 1.2.
   terms = Terms { ..usual, limit: Money.units(5), rate: 0.5 }
@@ -146,14 +146,13 @@ test "a premium can pass its share of the original premium once that's been roun
   expect first_premium(terms, "2027-01-01", Money.units(3)).units == 2
 }
 
-// So is this. It takes neither a tie nor a tiny amount.
+// It takes neither a tie nor a tiny amount.
 test "a first day's premium that rounds up passes the unrounded ceiling" {
   // The exact premium and the ceiling are both 83,333.301666666.
   terms = Terms { ..usual, rate: 0.0833333 }
   expect first_premium(terms, "2027-01-01", 1_000_000.02) == 83_333.30166667
 }
 
-// This is the fourth open question in NOTES.md.
 test "the loss that's given first takes the reinstatement, and its date sets the price" {
   (january, december) = (loss("2027-01-15", 6_000_000), loss("2027-12-15", 6_000_000))
   var in_order = Layer.new(usual), out_of_order = Layer.new(usual)
