@@ -8,6 +8,7 @@ must terminate
 
 import time { Date }
 import u128 { U128 }
+import ./account
 import ./rounding { divide_half_even, is_half_even }
 
 // An amount in dollars, or any currency of 100 cents. Its `units` are micro-cents.
@@ -15,6 +16,12 @@ pub type Money = Decimal(8)
 
 // A fraction, so 12.5% is 0.125.
 pub type Rate = Decimal(12)
+
+// An account settles its losses by date, however they come in. See account.stet.
+pub type Account = account.Account
+pub type Statement = account.Statement
+pub type Line = account.Line
+pub type EntryError = account.EntryError
 
 // The `units` in a Rate of 1.
 const rate_scale = 1_000_000_000_000

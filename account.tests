@@ -1,0 +1,126 @@
+import time { Date }
+
+// The terms of the ticket's cases.
+const usual = Terms {
+  retention: 1_000_000,
+  limit: 5_000_000,
+  reinstatements: 1,
+  rate: 0.125,
+  first_day: Date { year: 2027, month: 1, day: 1 },
+  last_day: Date { year: 2027, month: 12, day: 31 },
+}
+
+fn day(text: Str) -> Date { Date.read(text) else panic("not a date") }
+
+fn loss(date: Str, amount: Money) -> Loss { Loss { date: day(date), amount } }
+
+fn Account.references(self) -> List<Text> { @statement.lines.map(line => line.reference) }
+
+// The total recovery, amount reinstated and premium, and the cover left.
+fn Account.totals(self) -> (Money, Money, Money, Money) {
+  Statement { total_recovery, total_reinstated, total_premium, cover_left, .. } = @statement
+  (total_recovery, total_reinstated, total_premium, cover_left)
+}
+
+test "a new account lists nothing, and has all of its cover" {
+  account = Account.new(usual)
+  expect account.statement.lines.is_empty()
+  expect account.totals() == (0, 0, 0, 10_000_000)
+}
+
+test "an account refuses the terms that a layer refuses" {
+  expect Account.new(Terms { ..usual, retention: -1 }) fails :negative_retention
+  expect Account.new(Terms { ..usual, limit: 0 }) fails :limit_not_positive
+  expect Account.new(Terms { ..usual, reinstatements: -1 }) fails :negative_reinstatements
+  expect Account.new(Terms { ..usual, rate: -0.1 }) fails :negative_rate
+  expect Account.new(Terms { ..usual, last_day: day("2026-12-31") }) fails :ends_before_it_starts
+  expect Account.new(Terms { ..usual, reinstatements: 20_000 }) fails :cover_too_large
+  expect Account.new(Terms { ..usual, rate: 20_000 }) fails :premium_too_large
+}
+
+test "a late report takes the reinstatement from a later loss" {
+  var account = Account.new(usual)
+  account.report("B", loss("2027-12-15", 6_000_000))
+  account.report("A", loss("2027-01-15", 6_000_000))
+
+  expect account.totals() == (10_000_000, 5_000_000, 601_027.39726027, 0)
+  expect account.statement.lines[0] == Line {
+    reference: "A",
+    date: day("2027-01-15"),
+    amount: 6_000_000,
+    recovery: 5_000_000,
+    reinstated: 5_000_000,
+    premium: 601_027.39726027,
+    cover_left: 5_000_000,
+  }
+}
+
+test "losses on one date go by reference, whichever is reported first" {
+  var account = Account.new(Terms { ..usual, reinstatements: 0 })
+  var other_way = copy account
+  account.report("C2", loss("2027-05-01", 5_000_000))
+  account.report("C10", loss("2027-05-01", 4_000_000))
+  other_way.report("C10", loss("2027-05-01", 4_000_000))
+  other_way.report("C2", loss("2027-05-01", 5_000_000))
+
+  expect account.references() == ["C10", "C2"]
+  expect account.statement == other_way.statement
+}
+
+test "references are compared exactly, and go in Unicode order" {
+  // The two ways to write é differ. UTF-16 would put the last two the other way round.
+  in_order: List<Text> = [
+    " ",
+    "A",
+    "A ",
+    "B",
+    "a",
+    "e\u{301}",
+    "z",
+    "\u{e9}",
+    "\u{ff5e}",
+    "\u{1f600}",
+  ]
+  var account = Account.new(usual)
+  for at in [4, 9, 0, 7, 2, 8, 5, 1, 6, 3] { account.report(in_order[at], loss("2027-05-01", 1)) }
+  expect account.references() == in_order
+}
+
+test "a refused entry has its own reason, and changes nothing" {
+  var account = Account.new(usual)
+  account.report("A", loss("2027-01-15", 2_000_000))
+  before = account
+
+  expect account.report("A", loss("2027-01-15", 2_000_000)) fails :already_reported
+  expect account.report("A", loss("2027-06-01", 3_000_000)) fails :already_reported
+  expect account.report("", loss("2027-01-15", 2_000_000)) fails :empty_reference
+  expect account.report("B", loss("2027-01-15", -0.00000001)) fails :negative_amount
+  expect account.report("B", loss("2026-12-31", 2_000_000)) fails :outside_period
+  expect account.report("B", loss("2028-01-01", 2_000_000)) fails :outside_period
+  expect account == before
+}
+
+test "a refused entry is told what's wrong with it" {
+  expect EntryError.all.map(error => (error, "{error}")) == [
+    (:empty_reference, "a loss's reference can't be empty"),
+    (:already_reported, "a loss with that reference is already on the account"),
+    (:negative_amount, "a loss can't be negative"),
+    (:outside_period, "the loss is dated outside the contract period"),
+    (:total_premium_too_large, "the total premium would be more than Money can hold"),
+  ]
+}
+
+const costly = Terms { ..usual, retention: 0, limit: 10_000_000_000, reinstatements: 5, rate: 5 }
+
+test "an entry is refused if the total premium would be too large" {
+  var account = Account.new(costly)
+  account.report("A", loss("2027-01-01", 10_000_000_000))
+  expect account.statement.lines[0].premium == 50_000_000_000
+
+  before = account
+  expect account.report("B", loss("2027-01-01", 10_000_000_000)) fails :total_premium_too_large
+  expect account == before
+
+  account.report("B", loss("2027-12-31", 10_000_000_000))
+  expect account.statement.total_premium == 50_136_986_301.36986301
+}
