@@ -4,7 +4,7 @@
 must not panic
 
 import time { Date }
-import ./reinstatement { Layer, Loss, LossError, Money, Terms, TermsError }
+import ./reinstatement { Layer, Loss, LossError, Money, Settlement, Terms, TermsError }
 
 // A loss on the account, and how it's settled.
 pub data Line {
@@ -27,6 +27,9 @@ pub data Statement {
   total_premium: Money,
   cover_left: Money,
 }
+
+// How an entry changed a loss's figures: the new less the old. A negative premium is a refund.
+pub data Adjustment { reference: Text, recovery: Money, reinstated: Money, premium: Money }
 
 pub type EntryError =
   | empty_reference
@@ -62,12 +65,12 @@ pub fn Account.new(terms: Terms) -> Account fails TermsError {
 }
 
 // Adds a loss to the account, at its place in the order.
-pub fn Account.report(edit self, reference: Str, loss: Loss) fails EntryError {
+pub fn Account.report(edit self, reference: Str, loss: Loss) -> List<Adjustment> fails EntryError {
   if reference.is_empty() { fail :empty_reference }
   if @find(reference) is not none { fail :already_reported }
   check_loss(@terms, loss)
 
-  var lines = @statement.lines
+  var lines = copy @statement.lines
   insert_in_order(edit lines, Line {
     reference,
     date: loss.date,
@@ -78,7 +81,13 @@ pub fn Account.report(edit self, reference: Str, loss: Loss) fails EntryError {
     cover_left: 0,
   })
 
-  @statement = restate(@terms, lines)
+  @restate(lines)
+}
+
+// Makes these the account's losses. Each line comes with the figures that it had before the entry.
+fn Account.restate(edit self, lines: [Line]) -> List<Adjustment> fails EntryError {
+  @statement = statement_of(@terms, lines)
+  adjustments_between(lines, @statement.lines)
 }
 
 fn Account.find(self, reference: Str) -> Int? {
@@ -101,25 +110,38 @@ fn insert_in_order(edit lines: List<Line>, take line: Line) {
 }
 
 // Settles the lines' losses on a fresh layer, in the order given.
-fn restate(terms: Terms, take lines: List<Line>) -> Statement fails EntryError {
+fn statement_of(terms: Terms, lines: [Line]) -> Statement fails EntryError {
   var layer = Layer.new(terms) catch _ { never }
-  var total_reinstated: Money = 0, total_premium: Money = 0
-  for edit line in lines {
+  var settled = List<Line>(), total_reinstated: Money = 0, total_premium: Money = 0
+  for line in lines {
     paid = layer.settle(Loss { date: line.date, amount: line.amount }) catch _ { never }
-    total_reinstated += paid.reinstated
-    total_premium = total_premium.checked_add(paid.premium) else fail :total_premium_too_large
-
-    line.recovery = paid.recovery
-    line.reinstated = paid.reinstated
-    line.premium = paid.premium
-    line.cover_left = paid.cover_left
+    Settlement { recovery, reinstated, premium, cover_left } = paid
+    total_reinstated += reinstated
+    total_premium = total_premium.checked_add(premium) else fail :total_premium_too_large
+    settled.push(Line { ..line, recovery, reinstated, premium, cover_left })
   }
 
   Statement {
-    lines,
+    lines: settled,
     total_recovery: layer.recovered,
     total_reinstated,
     total_premium,
     cover_left: layer.cover_left(),
   }
+}
+
+// Both lists have the same losses in the same order. The premiums have already been rounded, so
+// their differences add up without drifting.
+fn adjustments_between(before: [Line], after: [Line]) -> List<Adjustment> {
+  var adjustments = List<Adjustment>()
+  for at, line in after {
+    recovery = line.recovery - before[at].recovery
+    reinstated = line.reinstated - before[at].reinstated
+    premium = line.premium - before[at].premium
+    if recovery != 0 or reinstated != 0 or premium != 0 {
+      adjustments.push(Adjustment { reference: line.reference, recovery, reinstated, premium })
+    }
+  }
+
+  adjustments
 }

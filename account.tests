@@ -14,6 +14,10 @@ fn day(text: Str) -> Date { Date.read(text) else panic("not a date") }
 
 fn loss(date: Str, amount: Money) -> Loss { Loss { date: day(date), amount } }
 
+fn change(reference: Str, recovery: Money, reinstated: Money, premium: Money) -> Adjustment {
+  Adjustment { reference, recovery, reinstated, premium }
+}
+
 fn Account.references(self) -> List<Text> { @statement.lines.map(line => line.reference) }
 
 // The total recovery, amount reinstated and premium, and the cover left.
@@ -40,8 +44,12 @@ test "an account refuses the terms that a layer refuses" {
 
 test "a late report takes the reinstatement from a later loss" {
   var account = Account.new(usual)
-  account.report("B", loss("2027-12-15", 6_000_000))
-  account.report("A", loss("2027-01-15", 6_000_000))
+  expect account.report("B", loss("2027-12-15", 6_000_000))
+    == [change("B", 5_000_000, 5_000_000, 29_109.58904110)]
+  expect account.report("A", loss("2027-01-15", 6_000_000)) == [
+    change("A", 5_000_000, 5_000_000, 601_027.39726027),
+    change("B", 0, -5_000_000, -29_109.58904110),
+  ]
 
   expect account.totals() == (10_000_000, 5_000_000, 601_027.39726027, 0)
   expect account.statement.lines[0] == Line {
@@ -58,11 +66,12 @@ test "a late report takes the reinstatement from a later loss" {
 test "losses on one date go by reference, whichever is reported first" {
   var account = Account.new(Terms { ..usual, reinstatements: 0 })
   var other_way = copy account
-  account.report("C2", loss("2027-05-01", 5_000_000))
-  account.report("C10", loss("2027-05-01", 4_000_000))
-  other_way.report("C10", loss("2027-05-01", 4_000_000))
-  other_way.report("C2", loss("2027-05-01", 5_000_000))
+  expect account.report("C2", loss("2027-05-01", 5_000_000)) == [change("C2", 4_000_000, 0, 0)]
+  expect account.report("C10", loss("2027-05-01", 4_000_000))
+    == [change("C10", 3_000_000, 0, 0), change("C2", -2_000_000, 0, 0)]
 
+  _ = other_way.report("C10", loss("2027-05-01", 4_000_000))
+  _ = other_way.report("C2", loss("2027-05-01", 5_000_000))
   expect account.references() == ["C10", "C2"]
   expect account.statement == other_way.statement
 }
@@ -82,13 +91,16 @@ test "references are compared exactly, and go in Unicode order" {
     "\u{1f600}",
   ]
   var account = Account.new(usual)
-  for at in [4, 9, 0, 7, 2, 8, 5, 1, 6, 3] { account.report(in_order[at], loss("2027-05-01", 1)) }
+  for at in [4, 9, 0, 7, 2, 8, 5, 1, 6, 3] {
+    _ = account.report(in_order[at], loss("2027-05-01", 1))
+  }
+
   expect account.references() == in_order
 }
 
 test "a refused entry has its own reason, and changes nothing" {
   var account = Account.new(usual)
-  account.report("A", loss("2027-01-15", 2_000_000))
+  _ = account.report("A", loss("2027-01-15", 2_000_000))
   before = account
 
   expect account.report("A", loss("2027-01-15", 2_000_000)) fails :already_reported
@@ -114,13 +126,13 @@ const costly = Terms { ..usual, retention: 0, limit: 10_000_000_000, reinstateme
 
 test "an entry is refused if the total premium would be too large" {
   var account = Account.new(costly)
-  account.report("A", loss("2027-01-01", 10_000_000_000))
+  _ = account.report("A", loss("2027-01-01", 10_000_000_000))
   expect account.statement.lines[0].premium == 50_000_000_000
 
   before = account
   expect account.report("B", loss("2027-01-01", 10_000_000_000)) fails :total_premium_too_large
   expect account == before
 
-  account.report("B", loss("2027-12-31", 10_000_000_000))
+  _ = account.report("B", loss("2027-12-31", 10_000_000_000))
   expect account.statement.total_premium == 50_136_986_301.36986301
 }

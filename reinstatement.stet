@@ -21,6 +21,7 @@ pub type Rate = Decimal(12)
 pub type Account = account.Account
 pub type Statement = account.Statement
 pub type Line = account.Line
+pub type Adjustment = account.Adjustment
 pub type EntryError = account.EntryError
 
 // The `units` in a Rate of 1.
