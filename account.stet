@@ -34,6 +34,7 @@ pub data Adjustment { reference: Text, recovery: Money, reinstated: Money, premi
 pub type EntryError =
   | empty_reference
   | already_reported
+  | not_on_account
   | negative_amount
   | outside_period
   | total_premium_too_large
@@ -43,6 +44,7 @@ EntryError is Shown {
     match self {
       :empty_reference => "a loss's reference can't be empty"
       :already_reported => "a loss with that reference is already on the account"
+      :not_on_account => "no loss with that reference is on the account"
       :negative_amount => "{LossError.negative_amount}"
       :outside_period => "{LossError.outside_period}"
       :total_premium_too_large => "the total premium would be more than Money can hold"
@@ -82,6 +84,29 @@ pub fn Account.report(edit self, reference: Str, loss: Loss) -> List<Adjustment>
   })
 
   @restate(lines)
+}
+
+// Replaces a loss's date and whole amount. An amount of zero leaves it on the account.
+pub fn Account.revise(edit self, reference: Str, loss: Loss) -> List<Adjustment> fails EntryError {
+  at = @find(reference) else fail :not_on_account
+  check_loss(@terms, loss)
+
+  var lines = copy @statement.lines
+  line = lines.remove(at)
+  insert_in_order(edit lines, Line { ..line, date: loss.date, amount: loss.amount })
+  @restate(lines)
+}
+
+// Takes a loss off the account, so that its reference can be reported afresh.
+pub fn Account.withdraw(edit self, reference: Str) -> List<Adjustment> fails EntryError {
+  at = @find(reference) else fail :not_on_account
+
+  // A loss of nothing affects no other, and its adjustment comes where it stood.
+  var lines = copy @statement.lines
+  lines[at].amount = 0
+  adjustments = @restate(lines)
+  @statement.lines.remove(at)
+  adjustments
 }
 
 // Makes these the account's losses. Each line comes with the figures that it had before the entry.
