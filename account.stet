@@ -53,8 +53,17 @@ EntryError is Shown {
 }
 
 pub type Account { pub readonly terms: Terms, pub readonly statement: Statement }
+  claim @terms.is_valid()
+  claim is_in_order(@statement.lines) and has_unique_references(@statement.lines)
+  claim is_settled(@terms, @statement.lines)
+  claim adds_up(@terms, @statement)
+  claim every method { @terms == old @terms }
 
 pub fn Account.new(terms: Terms) -> Account fails TermsError {
+  claim succeeds == terms.is_valid()
+  claim if succeeds { result.terms == terms and result.statement.lines.is_empty() }
+  claim if fails error { terms.has_fault(error) }
+
   statement = Statement {
     lines: [],
     total_recovery: 0,
@@ -105,17 +114,30 @@ pub fn Account.withdraw(edit self, reference: Str) -> List<Adjustment> fails Ent
   var lines = copy @statement.lines
   lines[at].amount = 0
   adjustments = @restate(lines)
+  proof nothing_costs_nothing(@terms, @statement.lines[at].premium, @statement.lines[at].date)
   @statement.lines.remove(at)
   adjustments
 }
 
 // Makes these the account's losses. Each line comes with the figures that it had before the entry.
 fn Account.restate(edit self, lines: [Line]) -> List<Adjustment> fails EntryError {
+  proved require is_in_order(lines), has_unique_references(lines)
+  proved require every line in lines {
+    accepts(@terms, line.loss()) and has_no_negative_figure(line)
+  }
+
+  claim if succeeds { has_same_losses(@statement.lines, lines) }
+
   @statement = statement_of(@terms, lines)
   adjustments_between(lines, @statement.lines)
 }
 
 fn Account.find(self, reference: Str) -> Int? {
+  claim (result is none) == not has_reference(@statement.lines, reference)
+  claim if result is some(at) {
+    0 <= at < @statement.lines.size and @statement.lines[at].reference == reference
+  }
+
   @statement.lines.find_where(line => line.reference == reference)
 }
 
@@ -130,15 +152,35 @@ fn Line.is_before(self, other: Line) -> Bool {
 }
 
 fn insert_in_order(edit lines: List<Line>, take line: Line) {
+  proved require is_in_order(lines), has_unique_references(lines)
+  proved require line.reference != "", not has_reference(lines, line.reference)
+
+  claim is_in_order(lines) and has_unique_references(lines)
+  claim is_permutation(lines, old lines + [line])
+
   at = lines.find_where(other => line.is_before(other)) else lines.size
   lines.insert(at, line)
 }
 
 // Settles the lines' losses on a fresh layer, in the order given.
 fn statement_of(terms: Terms, lines: [Line]) -> Statement fails EntryError {
+  proved require terms.is_valid(), every line in lines { accepts(terms, line.loss()) }
+
+  claim if succeeds { has_same_losses(result.lines, lines) }
+  claim if succeeds { is_settled(terms, result.lines) and adds_up(terms, result) }
+
   var layer = Layer.new(terms) catch _ { never }
   var settled = List<Line>(), total_reinstated: Money = 0, total_premium: Money = 0
-  for line in lines {
+  for done, line in lines {
+    invariant layer.terms == terms
+    invariant has_same_losses(settled, lines[..done])
+    invariant is_settled(terms, settled)
+    invariant layer.recovered.units == terms.total_cover() - cover_before(terms, settled, done)
+    invariant layer.recovered.units == settled.sum(each => each.recovery.units)
+    invariant total_reinstated.units == settled.sum(each => each.reinstated.units)
+    invariant total_premium.units == settled.sum(each => each.premium.units)
+    invariant 0 <= total_reinstated <= layer.recovered
+
     paid = layer.settle(Loss { date: line.date, amount: line.amount }) catch _ { never }
     Settlement { recovery, reinstated, premium, cover_left } = paid
     total_reinstated += reinstated
@@ -158,6 +200,10 @@ fn statement_of(terms: Terms, lines: [Line]) -> Statement fails EntryError {
 // Both lists have the same losses in the same order. The premiums have already been rounded, so
 // their differences add up without drifting.
 fn adjustments_between(before: [Line], after: [Line]) -> List<Adjustment> {
+  proved require has_same_losses(after, before)
+  proved require every line in before { has_no_negative_figure(line) }
+  proved require every line in after { has_no_negative_figure(line) }
+
   var adjustments = List<Adjustment>()
   for at, line in after {
     recovery = line.recovery - before[at].recovery
@@ -169,4 +215,82 @@ fn adjustments_between(before: [Line], after: [Line]) -> List<Adjustment> {
   }
 
   adjustments
+}
+
+// The claims are written in terms of these definitions. Amounts are in micro-cents.
+
+pub spec fn Line.loss(self) -> Loss { Loss { date: @date, amount: @amount } }
+
+pub spec fn accepts(terms: Terms, loss: Loss) -> Bool {
+  loss.amount >= 0 and terms.first_day <= loss.date <= terms.last_day
+}
+
+pub spec fn has_reference(lines: [Line], reference: Str) -> Bool {
+  any line in lines { line.reference == reference }
+}
+
+pub spec fn has_unique_references(lines: [Line]) -> Bool {
+  every j in 0..lines.size {
+    lines[j].reference != "" and every i in 0..j { lines[i].reference != lines[j].reference }
+  }
+}
+
+pub spec fn comes_before(a: Line, b: Line) -> Bool {
+  if a.date == b.date { a.reference < b.reference } else { a.date < b.date }
+}
+
+pub spec fn is_in_order(lines: [Line]) -> Bool {
+  every j in 0..lines.size {
+    every i in 0..j { comes_before(lines[i], lines[j]) }
+  }
+}
+
+pub spec fn has_same_losses(a: [Line], b: [Line]) -> Bool {
+  a.size == b.size and every at in 0..a.size {
+    a[at].reference == b[at].reference and a[at].date == b[at].date and a[at].amount == b[at].amount
+  }
+}
+
+pub spec fn has_no_negative_figure(line: Line) -> Bool {
+  line.recovery >= 0 and line.reinstated >= 0 and line.premium >= 0
+}
+
+pub spec fn cover_before(terms: Terms, lines: [Line], at: Int) -> Int {
+  require 0 <= at <= lines.size
+
+  if at == 0 { terms.total_cover() } else { lines[at - 1].cover_left.units }
+}
+
+// Whether each line is settled by a layer's rules, from the cover that the one before it left.
+pub spec fn is_settled(terms: Terms, lines: [Line]) -> Bool {
+  every at in 0..lines.size { settles(terms, lines[at], cover_before(terms, lines, at)) }
+}
+
+pub spec fn settles(terms: Terms, line: Line, unused: Int) -> Bool {
+  accepts(terms, line.loss())
+    and has_no_negative_figure(line)
+    and line.recovery.units == min(terms.part_in_layer(line.loss()), unused)
+    and line.reinstated.units == min(line.recovery.units, max(unused - terms.limit.units, 0))
+    and line.cover_left.units == unused - line.recovery.units
+    and is_priced(terms, line.premium, line.reinstated, line.date)
+}
+
+pub spec fn is_priced(terms: Terms, premium: Money, reinstated: Money, date: Date) -> Bool {
+  opaque
+  terms.is_premium(premium, reinstated, date)
+}
+
+pub spec fn adds_up(terms: Terms, statement: Statement) -> Bool {
+  lines = statement.lines
+  statement.total_recovery.units == lines.sum(line => line.recovery.units)
+    and statement.total_reinstated.units == lines.sum(line => line.reinstated.units)
+    and statement.total_premium.units == lines.sum(line => line.premium.units)
+    and statement.cover_left.units == cover_before(terms, lines, lines.size)
+    and statement.cover_left.units == terms.total_cover() - statement.total_recovery.units
+}
+
+proof fn nothing_costs_nothing(terms: Terms, premium: Money, date: Date) {
+  require terms.is_valid(), is_priced(terms, premium, 0, date)
+
+  claim premium == 0
 }
