@@ -77,6 +77,9 @@ pub fn Account.new(terms: Terms) -> Account fails TermsError {
 
 // Adds a loss to the account, at its place in the order.
 pub fn Account.report(edit self, reference: Str, loss: Loss) -> List<Adjustment> fails EntryError {
+  claim if succeeds { explains(result, old @statement.lines, @statement.lines) }
+  claim if succeeds { follows_order(result, @statement.lines) }
+
   if reference.is_empty() { fail :empty_reference }
   if @find(reference) is not none { fail :already_reported }
   check_loss(@terms, loss)
@@ -97,6 +100,9 @@ pub fn Account.report(edit self, reference: Str, loss: Loss) -> List<Adjustment>
 
 // Replaces a loss's date and whole amount. An amount of zero leaves it on the account.
 pub fn Account.revise(edit self, reference: Str, loss: Loss) -> List<Adjustment> fails EntryError {
+  claim if succeeds { explains(result, old @statement.lines, @statement.lines) }
+  claim if succeeds { follows_order(result, @statement.lines) }
+
   at = @find(reference) else fail :not_on_account
   check_loss(@terms, loss)
 
@@ -108,6 +114,9 @@ pub fn Account.revise(edit self, reference: Str, loss: Loss) -> List<Adjustment>
 
 // Takes a loss off the account, so that its reference can be reported afresh.
 pub fn Account.withdraw(edit self, reference: Str) -> List<Adjustment> fails EntryError {
+  claim if succeeds { explains(result, old @statement.lines, @statement.lines) }
+  claim if succeeds { follows_order(result, old @statement.lines) }
+
   at = @find(reference) else fail :not_on_account
 
   // A loss of nothing affects no other, and its adjustment comes where it stood.
@@ -127,6 +136,8 @@ fn Account.restate(edit self, lines: [Line]) -> List<Adjustment> fails EntryErro
   }
 
   claim if succeeds { has_same_losses(@statement.lines, lines) }
+  claim if succeeds { explains(result, lines, @statement.lines) }
+  claim if succeeds { follows_order(result, @statement.lines) }
 
   @statement = statement_of(@terms, lines)
   adjustments_between(lines, @statement.lines)
@@ -200,12 +211,18 @@ fn statement_of(terms: Terms, lines: [Line]) -> Statement fails EntryError {
 // Both lists have the same losses in the same order. The premiums have already been rounded, so
 // their differences add up without drifting.
 fn adjustments_between(before: [Line], after: [Line]) -> List<Adjustment> {
-  proved require has_same_losses(after, before)
+  proved require has_same_losses(after, before), has_unique_references(after)
   proved require every line in before { has_no_negative_figure(line) }
   proved require every line in after { has_no_negative_figure(line) }
 
+  claim explains(result, before, after)
+  claim follows_order(result, after)
+
   var adjustments = List<Adjustment>()
   for at, line in after {
+    invariant explains(adjustments, before[..at], after[..at])
+    invariant follows_order(adjustments, after[..at])
+
     recovery = line.recovery - before[at].recovery
     reinstated = line.reinstated - before[at].reinstated
     premium = line.premium - before[at].premium
@@ -287,6 +304,66 @@ pub spec fn adds_up(terms: Terms, statement: Statement) -> Bool {
     and statement.total_premium.units == lines.sum(line => line.premium.units)
     and statement.cover_left.units == cover_before(terms, lines, lines.size)
     and statement.cover_left.units == terms.total_cover() - statement.total_recovery.units
+}
+
+pub spec type Figure = recovery | reinstated | premium
+
+pub spec fn pick(figure: Figure, recovery: Money, reinstated: Money, premium: Money) -> Int {
+  match figure {
+    :recovery => recovery.units
+    :reinstated => reinstated.units
+    :premium => premium.units
+  }
+}
+
+// A reference's figure on a statement, or zero if it isn't there.
+pub spec fn listed(lines: [Line], reference: Str, figure: Figure) -> Int {
+  lines.sum(line => {
+    if line.reference == reference {
+      pick(figure, line.recovery, line.reinstated, line.premium)
+    } else {
+      0
+    }
+  })
+}
+
+// What the adjustments for a reference add up to.
+pub spec fn adjusted(adjustments: [Adjustment], reference: Str, figure: Figure) -> Int {
+  adjustments.sum(each => {
+    if each.reference == reference {
+      pick(figure, each.recovery, each.reinstated, each.premium)
+    } else {
+      0
+    }
+  })
+}
+
+// Whether the adjustments account for every change in every loss's figures, and none is empty.
+pub spec fn explains(adjustments: [Adjustment], before: [Line], after: [Line]) -> Bool {
+  adjustments.all(each => each.recovery != 0 or each.reinstated != 0 or each.premium != 0)
+    and every reference: Text {
+      every figure: Figure {
+        adjusted(adjustments, reference, figure)
+          == listed(after, reference, figure) - listed(before, reference, figure)
+      }
+    }
+}
+
+// Whether the adjustments are for some of these lines, once each and in their order.
+pub spec fn follows_order(adjustments: [Adjustment], lines: [Line]) -> Bool {
+  adjustments.all(each => has_reference(lines, each.reference)) and every i, first in adjustments {
+    every j, second in adjustments {
+      if i < j { is_listed_before(lines, first.reference, second.reference) }
+    }
+  }
+}
+
+pub spec fn is_listed_before(lines: [Line], first: Str, second: Str) -> Bool {
+  every i, a in lines {
+    every j, b in lines {
+      if a.reference == first and b.reference == second { i < j }
+    }
+  }
 }
 
 proof fn nothing_costs_nothing(terms: Terms, premium: Money, date: Date) {
