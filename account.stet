@@ -77,6 +77,25 @@ pub fn Account.new(terms: Terms) -> Account fails TermsError {
 
 // Adds a loss to the account, at its place in the order.
 pub fn Account.report(edit self, reference: Str, loss: Loss) -> List<Adjustment> fails EntryError {
+  spec wanted = losses_of(old @statement.lines) + [(reference, loss)]
+
+  claim if succeeds { is_permutation(losses_of(@statement.lines), wanted) }
+  claim if succeeds {
+    reference != "" and not has_reference(old @statement.lines, reference)
+  }
+
+  claim if fails { identical(self, old self) }
+  claim if fails error {
+    match error {
+      :empty_reference => reference == ""
+      :already_reported => has_reference(@statement.lines, reference)
+      :not_on_account => false
+      :negative_amount => loss.amount < 0
+      :outside_period => loss.date < @terms.first_day or loss.date > @terms.last_day
+      :total_premium_too_large => true
+    }
+  }
+
   claim if succeeds { explains(result, old @statement.lines, @statement.lines) }
   claim if succeeds { follows_order(result, @statement.lines) }
 
@@ -100,6 +119,21 @@ pub fn Account.report(edit self, reference: Str, loss: Loss) -> List<Adjustment>
 
 // Replaces a loss's date and whole amount. An amount of zero leaves it on the account.
 pub fn Account.revise(edit self, reference: Str, loss: Loss) -> List<Adjustment> fails EntryError {
+  spec wanted = losses_but(old @statement.lines, reference) + [(reference, loss)]
+
+  claim if succeeds { is_permutation(losses_of(@statement.lines), wanted) }
+  claim if succeeds { has_reference(old @statement.lines, reference) }
+  claim if fails { identical(self, old self) }
+  claim if fails error {
+    match error {
+      :empty_reference | :already_reported => false
+      :not_on_account => not has_reference(@statement.lines, reference)
+      :negative_amount => loss.amount < 0
+      :outside_period => loss.date < @terms.first_day or loss.date > @terms.last_day
+      :total_premium_too_large => true
+    }
+  }
+
   claim if succeeds { explains(result, old @statement.lines, @statement.lines) }
   claim if succeeds { follows_order(result, @statement.lines) }
 
@@ -107,6 +141,7 @@ pub fn Account.revise(edit self, reference: Str, loss: Loss) -> List<Adjustment>
   check_loss(@terms, loss)
 
   var lines = copy @statement.lines
+  proof only_one_goes(lines, at)
   line = lines.remove(at)
   insert_in_order(edit lines, Line { ..line, date: loss.date, amount: loss.amount })
   @restate(lines)
@@ -114,6 +149,19 @@ pub fn Account.revise(edit self, reference: Str, loss: Loss) -> List<Adjustment>
 
 // Takes a loss off the account, so that its reference can be reported afresh.
 pub fn Account.withdraw(edit self, reference: Str) -> List<Adjustment> fails EntryError {
+  spec wanted = losses_but(old @statement.lines, reference)
+
+  claim if succeeds { losses_of(@statement.lines) == wanted }
+  claim if succeeds { has_reference(old @statement.lines, reference) }
+  claim if fails { identical(self, old self) }
+  claim if fails error {
+    match error {
+      :empty_reference | :already_reported | :negative_amount | :outside_period => false
+      :not_on_account => not has_reference(@statement.lines, reference)
+      :total_premium_too_large => true
+    }
+  }
+
   claim if succeeds { explains(result, old @statement.lines, @statement.lines) }
   claim if succeeds { follows_order(result, old @statement.lines) }
 
@@ -121,6 +169,7 @@ pub fn Account.withdraw(edit self, reference: Str) -> List<Adjustment> fails Ent
 
   // A loss of nothing affects no other, and its adjustment comes where it stood.
   var lines = copy @statement.lines
+  proof only_one_goes(lines, at)
   lines[at].amount = 0
   adjustments = @restate(lines)
   proof nothing_costs_nothing(@terms, @statement.lines[at].premium, @statement.lines[at].date)
@@ -135,7 +184,12 @@ fn Account.restate(edit self, lines: [Line]) -> List<Adjustment> fails EntryErro
     accepts(@terms, line.loss()) and has_no_negative_figure(line)
   }
 
+  claim if fails error {
+    error == :total_premium_too_large and identical(self, old self)
+  }
+
   claim if succeeds { has_same_losses(@statement.lines, lines) }
+  claim if succeeds { losses_of(@statement.lines) == losses_of(lines) }
   claim if succeeds { explains(result, lines, @statement.lines) }
   claim if succeeds { follows_order(result, @statement.lines) }
 
@@ -168,6 +222,7 @@ fn insert_in_order(edit lines: List<Line>, take line: Line) {
 
   claim is_in_order(lines) and has_unique_references(lines)
   claim is_permutation(lines, old lines + [line])
+  claim is_permutation(losses_of(lines), losses_of(old lines) + [(line.reference, line.loss())])
 
   at = lines.find_where(other => line.is_before(other)) else lines.size
   lines.insert(at, line)
@@ -177,6 +232,7 @@ fn insert_in_order(edit lines: List<Line>, take line: Line) {
 fn statement_of(terms: Terms, lines: [Line]) -> Statement fails EntryError {
   proved require terms.is_valid(), every line in lines { accepts(terms, line.loss()) }
 
+  claim if fails error { error == :total_premium_too_large }
   claim if succeeds { has_same_losses(result.lines, lines) }
   claim if succeeds { is_settled(terms, result.lines) and adds_up(terms, result) }
 
@@ -240,6 +296,14 @@ pub spec fn Line.loss(self) -> Loss { Loss { date: @date, amount: @amount } }
 
 pub spec fn accepts(terms: Terms, loss: Loss) -> Bool {
   loss.amount >= 0 and terms.first_day <= loss.date <= terms.last_day
+}
+
+pub spec fn losses_of(lines: [Line]) -> [(Text, Loss)] {
+  lines.map(line => (line.reference, line.loss()))
+}
+
+pub spec fn losses_but(lines: [Line], reference: Str) -> [(Text, Loss)] {
+  losses_of(lines.filter(line => line.reference != reference))
 }
 
 pub spec fn has_reference(lines: [Line], reference: Str) -> Bool {
@@ -370,4 +434,10 @@ proof fn nothing_costs_nothing(terms: Terms, premium: Money, date: Date) {
   require terms.is_valid(), is_priced(terms, premium, 0, date)
 
   claim premium == 0
+}
+
+proof fn only_one_goes(lines: [Line], at: Int) {
+  require has_unique_references(lines), 0 <= at < lines.size
+
+  claim lines.filter(line => line.reference != lines[at].reference) == lines.without(at)
 }
