@@ -3,8 +3,11 @@
 
 must not panic
 
+part proofs/account
+
 import time { Date }
 import ./reinstatement { Layer, Loss, LossError, Money, Settlement, Terms, TermsError }
+import ./rounding
 
 // A loss on the account, and how it's settled.
 pub data Line {
@@ -92,7 +95,7 @@ pub fn Account.report(edit self, reference: Str, loss: Loss) -> List<Adjustment>
       :not_on_account => false
       :negative_amount => loss.amount < 0
       :outside_period => loss.date < @terms.first_day or loss.date > @terms.last_day
-      :total_premium_too_large => true
+      :total_premium_too_large => premium_due(@terms, wanted) > Int.max_value()
     }
   }
 
@@ -114,6 +117,7 @@ pub fn Account.report(edit self, reference: Str, loss: Loss) -> List<Adjustment>
     cover_left: 0,
   })
 
+  proof order_is_ignored(@terms, losses_of(lines), wanted)
   @restate(lines)
 }
 
@@ -130,7 +134,7 @@ pub fn Account.revise(edit self, reference: Str, loss: Loss) -> List<Adjustment>
       :not_on_account => not has_reference(@statement.lines, reference)
       :negative_amount => loss.amount < 0
       :outside_period => loss.date < @terms.first_day or loss.date > @terms.last_day
-      :total_premium_too_large => true
+      :total_premium_too_large => premium_due(@terms, wanted) > Int.max_value()
     }
   }
 
@@ -144,6 +148,7 @@ pub fn Account.revise(edit self, reference: Str, loss: Loss) -> List<Adjustment>
   proof only_one_goes(lines, at)
   line = lines.remove(at)
   insert_in_order(edit lines, Line { ..line, date: loss.date, amount: loss.amount })
+  proof order_is_ignored(@terms, losses_of(lines), wanted)
   @restate(lines)
 }
 
@@ -158,7 +163,7 @@ pub fn Account.withdraw(edit self, reference: Str) -> List<Adjustment> fails Ent
     match error {
       :empty_reference | :already_reported | :negative_amount | :outside_period => false
       :not_on_account => not has_reference(@statement.lines, reference)
-      :total_premium_too_large => true
+      :total_premium_too_large => premium_due(@terms, wanted) > Int.max_value()
     }
   }
 
@@ -171,6 +176,8 @@ pub fn Account.withdraw(edit self, reference: Str) -> List<Adjustment> fails Ent
   var lines = copy @statement.lines
   proof only_one_goes(lines, at)
   lines[at].amount = 0
+  prove losses_of(lines).without(at) == wanted
+  proof nothing_adds_nothing(@terms, losses_of(lines), at)
   adjustments = @restate(lines)
   proof nothing_costs_nothing(@terms, @statement.lines[at].premium, @statement.lines[at].date)
   @statement.lines.remove(at)
@@ -230,9 +237,15 @@ fn insert_in_order(edit lines: List<Line>, take line: Line) {
 
 // Settles the lines' losses on a fresh layer, in the order given.
 fn statement_of(terms: Terms, lines: [Line]) -> Statement fails EntryError {
-  proved require terms.is_valid(), every line in lines { accepts(terms, line.loss()) }
+  proved require terms.is_valid(), is_in_order(lines)
+  proved require every line in lines { accepts(terms, line.loss()) }
 
   claim if fails error { error == :total_premium_too_large }
+  claim if fails { premium_due(terms, losses_of(lines)) > Int.max_value() }
+  claim if succeeds {
+    result.total_premium.units == premium_due(terms, losses_of(lines))
+  }
+
   claim if succeeds { has_same_losses(result.lines, lines) }
   claim if succeeds { is_settled(terms, result.lines) and adds_up(terms, result) }
 
@@ -247,9 +260,15 @@ fn statement_of(terms: Terms, lines: [Line]) -> Statement fails EntryError {
     invariant total_reinstated.units == settled.sum(each => each.reinstated.units)
     invariant total_premium.units == settled.sum(each => each.premium.units)
     invariant 0 <= total_reinstated <= layer.recovered
+    invariant layer.recovered.units
+      == min(lines[..done].sum(each => terms.part_in_layer(each.loss())), terms.total_cover())
+    invariant total_premium.units == premium_due(terms, losses_of(lines[..done]))
 
     paid = layer.settle(Loss { date: line.date, amount: line.amount }) catch _ { never }
     Settlement { recovery, reinstated, premium, cover_left } = paid
+    proof one_price(terms, premium, reinstated, line.date)
+    proof next_premium(terms, lines, done)
+    proof premium_never_falls(terms, lines, done + 1)
     total_reinstated += reinstated
     total_premium = total_premium.checked_add(premium) else fail :total_premium_too_large
     settled.push(Line { ..line, recovery, reinstated, premium, cover_left })
@@ -316,13 +335,15 @@ pub spec fn has_unique_references(lines: [Line]) -> Bool {
   }
 }
 
-pub spec fn comes_before(a: Line, b: Line) -> Bool {
-  if a.date == b.date { a.reference < b.reference } else { a.date < b.date }
+pub spec fn comes_before(a: (Text, Loss), b: (Text, Loss)) -> Bool {
+  if a.1.date == b.1.date { a.0 < b.0 } else { a.1.date < b.1.date }
 }
 
 pub spec fn is_in_order(lines: [Line]) -> Bool {
   every j in 0..lines.size {
-    every i in 0..j { comes_before(lines[i], lines[j]) }
+    every i in 0..j {
+      comes_before((lines[i].reference, lines[i].loss()), (lines[j].reference, lines[j].loss()))
+    }
   }
 }
 
@@ -368,6 +389,39 @@ pub spec fn adds_up(terms: Terms, statement: Statement) -> Bool {
     and statement.total_premium.units == lines.sum(line => line.premium.units)
     and statement.cover_left.units == cover_before(terms, lines, lines.size)
     and statement.cover_left.units == terms.total_cover() - statement.total_recovery.units
+}
+
+// The total premium for some losses, given in any order. It can be more than Money holds.
+pub spec fn premium_due(terms: Terms, losses: [(Text, Loss)]) -> Int {
+  opaque
+  losses.sum(each => premium_after(terms, each.1, part_before(terms, losses, each)))
+}
+
+// The parts in the layer of all the losses that come before this one.
+pub spec fn part_before(terms: Terms, losses: [(Text, Loss)], this: (Text, Loss)) -> Int {
+  losses.sum(each => if comes_before(each, this) { terms.part_in_layer(each.1) } else { 0 })
+}
+
+pub spec fn premium_after(terms: Terms, loss: Loss, earlier: Int) -> Int {
+  reinstatable = max(terms.total_cover() - terms.limit.units - earlier, 0)
+  price_of(terms, min(terms.part_in_layer(loss), reinstatable), loss.date)
+}
+
+pub spec fn price_of(terms: Terms, reinstated: Int, date: Date) -> Int {
+  opaque
+
+  claim result >= 0
+
+  rounded(
+    (terms.rate.units * terms.limit.units) * reinstated * terms.days_from(date),
+    1_000_000_000_000 * terms.limit.units * terms.days_from(terms.first_day),
+  )
+}
+
+pub spec fn rounded(numerator: Int, denominator: Int) -> Int {
+  if numerator <= 0 or denominator <= 0 { return 0 }
+  below = numerator / denominator
+  if rounding.is_half_even(below, numerator, denominator) { below } else { below + 1 }
 }
 
 pub spec type Figure = recovery | reinstated | premium
@@ -428,16 +482,4 @@ pub spec fn is_listed_before(lines: [Line], first: Str, second: Str) -> Bool {
       if a.reference == first and b.reference == second { i < j }
     }
   }
-}
-
-proof fn nothing_costs_nothing(terms: Terms, premium: Money, date: Date) {
-  require terms.is_valid(), is_priced(terms, premium, 0, date)
-
-  claim premium == 0
-}
-
-proof fn only_one_goes(lines: [Line], at: Int) {
-  require has_unique_references(lines), 0 <= at < lines.size
-
-  claim lines.filter(line => line.reference != lines[at].reference) == lines.without(at)
 }

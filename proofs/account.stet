@@ -1,0 +1,114 @@
+// The lemmas that account.stet's proofs use.
+
+part of account
+
+proof fn nothing_costs_nothing(terms: Terms, premium: Money, date: Date) {
+  require terms.is_valid(), is_priced(terms, premium, 0, date)
+
+  claim premium == 0
+}
+
+proof fn only_one_goes(lines: [Line], at: Int) {
+  require has_unique_references(lines), 0 <= at < lines.size
+
+  claim lines.filter(line => line.reference != lines[at].reference) == lines.without(at)
+}
+
+proof fn one_rounding(premium: Int, numerator: Int, denominator: Int) {
+  require numerator >= 0, denominator > 0, rounding.is_half_even(premium, numerator, denominator)
+
+  claim premium == rounded(numerator, denominator)
+}
+
+proof fn one_price(terms: Terms, premium: Money, reinstated: Money, date: Date) {
+  require terms.is_valid(), reinstated >= 0, date <= terms.last_day
+  require is_priced(terms, premium, reinstated, date)
+
+  claim premium.units == price_of(terms, reinstated.units, date)
+
+  one_rounding(
+    premium.units,
+    (terms.rate.units * terms.limit.units) * reinstated.units * terms.days_from(date),
+    1_000_000_000_000 * terms.limit.units * terms.days_from(terms.first_day),
+  )
+}
+
+// A loss that comes after all the others adds its own premium, and changes none of theirs.
+proof fn last_premium(terms: Terms, losses: [(Text, Loss)], last: (Text, Loss)) {
+  require every each in losses { comes_before(each, last) }
+
+  claim premium_due(terms, losses + [last])
+    == premium_due(terms, losses)
+      + premium_after(terms, last.1, losses.sum(each => terms.part_in_layer(each.1)))
+
+  all = losses + [last]
+  prove every each in losses {
+    part_before(terms, all, each) == part_before(terms, losses, each)
+  }
+
+  prove part_before(terms, all, last) == losses.sum(each => terms.part_in_layer(each.1))
+  sum_same(
+    losses,
+    each => premium_after(terms, each.1, part_before(terms, all, each)),
+    each => premium_after(terms, each.1, part_before(terms, losses, each)),
+  )
+}
+
+proof fn next_premium(terms: Terms, lines: [Line], at: Int) {
+  require is_in_order(lines), 0 <= at < lines.size
+
+  claim premium_due(terms, losses_of(lines[..at + 1]))
+    == premium_due(terms, losses_of(lines[..at])) + premium_after(
+      terms,
+      lines[at].loss(),
+      lines[..at].sum(each => terms.part_in_layer(each.loss())),
+    )
+
+  last_premium(terms, losses_of(lines[..at]), (lines[at].reference, lines[at].loss()))
+}
+
+proof fn premium_never_falls(terms: Terms, lines: [Line], done: Int) {
+  require is_in_order(lines), 0 <= done <= lines.size
+  decreases lines.size - done
+
+  claim premium_due(terms, losses_of(lines[..done])) <= premium_due(terms, losses_of(lines))
+
+  if done < lines.size {
+    next_premium(terms, lines, done)
+    premium_never_falls(terms, lines, done + 1)
+  }
+}
+
+proof fn order_is_ignored(terms: Terms, a: [(Text, Loss)], b: [(Text, Loss)]) {
+  require is_permutation(a, b)
+
+  claim premium_due(terms, a) == premium_due(terms, b)
+
+  prove every each in a { part_before(terms, a, each) == part_before(terms, b, each) }
+
+  sum_same(
+    a,
+    each => premium_after(terms, each.1, part_before(terms, a, each)),
+    each => premium_after(terms, each.1, part_before(terms, b, each)),
+  )
+  permutation_sum(a, b, each => premium_after(terms, each.1, part_before(terms, b, each)))
+}
+
+proof fn nothing_adds_nothing(terms: Terms, losses: [(Text, Loss)], at: Int) {
+  require terms.is_valid(), 0 <= at < losses.size, losses[at].1.amount == 0
+
+  claim premium_due(terms, losses) == premium_due(terms, losses.without(at))
+
+  rest = losses.without(at)
+  prove every each in rest {
+    part_before(terms, losses, each) == part_before(terms, rest, each)
+  }
+
+  prove price_of(terms, 0, losses[at].1.date) == 0
+  sum_same(
+    rest,
+    each => premium_after(terms, each.1, part_before(terms, losses, each)),
+    each => premium_after(terms, each.1, part_before(terms, rest, each)),
+  )
+  sum_without(losses, at, each => premium_after(terms, each.1, part_before(terms, losses, each)))
+}
