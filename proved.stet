@@ -2,6 +2,7 @@
 
 must be proved
 
+import ./account { Account, Adjustment, Figure, Line }
 import ./reinstatement { Layer, Loss, Money, Rate, Settlement, Terms }
 import ./rounding
 
@@ -148,3 +149,168 @@ proof fn limit_cancels(
 // trillionths.
 claim Money.units(1_000_000) == 0.01
 claim Rate.units(1_000_000_000_000) == 1
+
+// Two accounts with the same terms and losses have the same statement, however they came by them.
+pub proof fn history_is_ignored(a: Account, b: Account) {
+  require a.terms == b.terms
+  require is_permutation(account.losses_of(a.statement.lines), account.losses_of(b.statement.lines))
+
+  claim a.statement == b.statement
+
+  (ours, theirs) = (a.statement.lines, b.statement.lines)
+  permutation_sorted(
+    account.losses_of(ours),
+    account.losses_of(theirs),
+    (x, y) => account.comes_before(x, y),
+  )
+  prove account.has_same_losses(ours, theirs)
+  same_figures(a.terms, ours, theirs, ours.size)
+}
+
+proof fn same_figures(terms: Terms, a: [Line], b: [Line], count: Int) {
+  require terms.is_valid(), account.has_same_losses(a, b), 0 <= count <= a.size
+  require account.is_settled(terms, a), account.is_settled(terms, b)
+  decreases count
+
+  claim every at in 0..count { a[at] == b[at] }
+
+  if count > 0 {
+    at = count - 1
+    same_figures(terms, a, b, at)
+    account.one_price(terms, a[at].premium, a[at].reinstated, a[at].date)
+    account.one_price(terms, b[at].premium, b[at].reinstated, b[at].date)
+  }
+}
+
+// A fresh layer, given an account's losses in the order listed, accepts each and pays just what the
+// statement shows.
+pub fn agrees_with_a_layer(book: Account) -> Bool {
+  spec lines = book.statement.lines
+
+  claim succeeds and result
+
+  var layer = Layer.new(book.terms)
+  for done, line in book.statement.lines {
+    invariant layer.terms == book.terms
+    invariant layer.recovered.units
+      == book.terms.total_cover() - account.cover_before(book.terms, lines, done)
+
+    paid = layer.settle(Loss { date: line.date, amount: line.amount })
+    proof account.one_price(book.terms, paid.premium, paid.reinstated, line.date)
+    proof account.one_price(book.terms, line.premium, line.reinstated, line.date)
+    Line { recovery, reinstated, premium, cover_left, .. } = line
+    if paid != Settlement { recovery, reinstated, premium, cover_left } { return false }
+  }
+
+  layer.recovered == book.statement.total_recovery
+    and layer.cover_left() == book.statement.cover_left
+}
+
+pub type Entry = report(Text, Loss) | revise(Text, Loss) | withdraw(Text)
+
+// Makes any entries on a new account, going on after a refusal, and returns it with all the
+// adjustments that were handed out.
+pub fn enter_all(terms: Terms, entries: [Entry]) -> (Account, List<Adjustment>) {
+  claim succeeds == terms.is_valid()
+
+  // A reference's adjustments add up to its figures on the statement, or to zero if it isn't there.
+  claim if succeeds {
+    every line in result.0.statement.lines {
+      billed(result.1, line.reference)
+        == (line.recovery.units, line.reinstated.units, line.premium.units)
+    }
+  }
+
+  claim if succeeds {
+    every reference: Text {
+      result.0.statement.lines.any(line => line.reference == reference)
+        or billed(result.1, reference) == (0, 0, 0)
+    }
+  }
+
+  // However often a loss is revised, it's never paid more than the limit, and no more is ever taken
+  // back or refunded for it than was paid or charged.
+  claim if succeeds {
+    every reference: Text {
+      (recovery, reinstated, premium) = billed(result.1, reference)
+      0 <= reinstated <= recovery <= terms.limit.units and premium >= 0
+    }
+  }
+
+  // Nor can withdrawing losses and reporting them afresh get more out of the contract than it has.
+  claim if succeeds {
+    result.0.statement.total_recovery.units <= terms.limit.units * (1 + terms.reinstatements)
+      and result.0.statement.total_reinstated.units <= terms.limit.units * terms.reinstatements
+  }
+
+  var book = Account.new(terms), adjustments = List<Adjustment>()
+  for entry in entries {
+    invariant book.terms == terms
+    invariant every reference: Text {
+      every figure: Figure {
+        account.adjusted(adjustments, reference, figure)
+          == account.listed(book.statement.lines, reference, figure)
+      }
+    }
+
+    made = enter(edit book, entry) catch _ { continue }
+    adjustments.extend(made)
+  }
+
+  spec lines = book.statement.lines
+  prove every reference: Text {
+    billed(adjustments, reference)
+      == (
+        account.listed(lines, reference, :recovery),
+        account.listed(lines, reference, :reinstated),
+        account.listed(lines, reference, :premium),
+      )
+  }
+
+  prove every at, line in lines {
+    billed(adjustments, line.reference)
+      == (line.recovery.units, line.reinstated.units, line.premium.units)
+  } by {
+    listed_once(lines, at)
+  }
+
+  proof reinstated_so_far(terms, lines, lines.size)
+  (book, adjustments)
+}
+
+fn enter(edit book: Account, entry: Entry) -> List<Adjustment> {
+  match entry {
+    :report(reference, loss) => book.report(reference, loss)
+    :revise(reference, loss) => book.revise(reference, loss)
+    :withdraw(reference) => book.withdraw(reference)
+  }
+}
+
+// What a reference's changes in recovery, amount reinstated and premium add up to, in micro-cents.
+spec fn billed(adjustments: [Adjustment], reference: Str) -> (Int, Int, Int) {
+  its_own = adjustments.filter(each => each.reference == reference)
+  (
+    its_own.sum(each => each.recovery.units),
+    its_own.sum(each => each.reinstated.units),
+    its_own.sum(each => each.premium.units),
+  )
+}
+
+proof fn listed_once(lines: [Line], at: Int) {
+  require account.has_unique_references(lines), 0 <= at < lines.size
+
+  claim account.listed(lines, lines[at].reference, :recovery) == lines[at].recovery.units
+  claim account.listed(lines, lines[at].reference, :reinstated) == lines[at].reinstated.units
+  claim account.listed(lines, lines[at].reference, :premium) == lines[at].premium.units
+}
+
+proof fn reinstated_so_far(terms: Terms, lines: [Line], count: Int) {
+  require terms.is_valid(), account.is_settled(terms, lines), 0 <= count <= lines.size
+  decreases count
+
+  claim account.cover_before(terms, lines, count) >= 0
+  claim lines[..count].sum(line => line.reinstated.units)
+    == terms.total_cover() - max(account.cover_before(terms, lines, count), terms.limit.units)
+
+  if count > 0 { reinstated_so_far(terms, lines, count - 1) }
+}

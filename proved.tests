@@ -29,3 +29,18 @@ test "a run settles every accepted loss in the order given, and goes on after a 
 }
 
 test "a run with no losses settles nothing" { expect settle_all(terms, []).is_empty() }
+
+test "a run of entries hands out every adjustment, and goes on after a refusal" {
+  (book, adjustments) = enter_all(terms, [
+    :report("B", loss("2027-12-31", 6_000_000)),
+    :withdraw("A"),
+    :report("A", loss("2027-01-01", 6_000_000)),
+    :revise("A", loss("2027-01-01", 2_000_000)),
+    :withdraw("B"),
+  ])
+
+  expect adjustments.map(each => each.reference) == ["B", "A", "B", "A", "B", "B"]
+  expect adjustments.map(each => each.premium) == [1_000, 365_000, -1_000, -292_000, 800, -800]
+  expect book.statement.total_premium == 73_000
+  expect agrees_with_a_layer(book)
+}

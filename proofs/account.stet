@@ -20,7 +20,7 @@ proof fn one_rounding(premium: Int, numerator: Int, denominator: Int) {
   claim premium == rounded(numerator, denominator)
 }
 
-proof fn one_price(terms: Terms, premium: Money, reinstated: Money, date: Date) {
+pub proof fn one_price(terms: Terms, premium: Money, reinstated: Money, date: Date) {
   require terms.is_valid(), reinstated >= 0, date <= terms.last_day
   require is_priced(terms, premium, reinstated, date)
 
