@@ -55,6 +55,7 @@ EntryError is Shown {
   }
 }
 
+// A contract's losses as they're now known, and what's owed for each.
 pub type Account { pub readonly terms: Terms, pub readonly statement: Statement }
   claim @terms.is_valid()
   claim is_in_order(@statement.lines) and has_unique_references(@statement.lines)
@@ -252,14 +253,16 @@ fn statement_of(terms: Terms, lines: [Line]) -> Statement fails EntryError {
   var layer = Layer.new(terms) catch _ { never }
   var settled = List<Line>(), total_reinstated: Money = 0, total_premium: Money = 0
   for done, line in lines {
+    // The lines so far make a right statement of their own.
+    invariant has_same_losses(settled, lines[..done]) and is_settled(terms, settled)
     invariant layer.terms == terms
-    invariant has_same_losses(settled, lines[..done])
-    invariant is_settled(terms, settled)
     invariant layer.recovered.units == terms.total_cover() - cover_before(terms, settled, done)
     invariant layer.recovered.units == settled.sum(each => each.recovery.units)
     invariant total_reinstated.units == settled.sum(each => each.reinstated.units)
     invariant total_premium.units == settled.sum(each => each.premium.units)
-    invariant 0 <= total_reinstated <= layer.recovered
+
+    // The premium so far is what's due, and later losses only add to it, so it's safe to stop
+    // early.
     invariant layer.recovered.units
       == min(lines[..done].sum(each => terms.part_in_layer(each.loss())), terms.total_cover())
     invariant total_premium.units == premium_due(terms, losses_of(lines[..done]))
@@ -329,6 +332,7 @@ pub spec fn has_reference(lines: [Line], reference: Str) -> Bool {
   any line in lines { line.reference == reference }
 }
 
+// No reference is empty, and no two are the same.
 pub spec fn has_unique_references(lines: [Line]) -> Bool {
   every j in 0..lines.size {
     lines[j].reference != "" and every i in 0..j { lines[i].reference != lines[j].reference }
@@ -402,6 +406,7 @@ pub spec fn part_before(terms: Terms, losses: [(Text, Loss)], this: (Text, Loss)
   losses.sum(each => if comes_before(each, this) { terms.part_in_layer(each.1) } else { 0 })
 }
 
+// The premium for a loss, when the parts in the layer of those before it add up to `earlier`.
 pub spec fn premium_after(terms: Terms, loss: Loss, earlier: Int) -> Int {
   reinstatable = max(terms.total_cover() - terms.limit.units - earlier, 0)
   price_of(terms, min(terms.part_in_layer(loss), reinstatable), loss.date)

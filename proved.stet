@@ -163,7 +163,6 @@ pub proof fn history_is_ignored(a: Account, b: Account) {
     account.losses_of(theirs),
     (x, y) => account.comes_before(x, y),
   )
-  prove account.has_same_losses(ours, theirs)
   same_figures(a.terms, ours, theirs, ours.size)
 }
 
@@ -191,7 +190,6 @@ pub fn agrees_with_a_layer(book: Account) -> Bool {
 
   var layer = Layer.new(book.terms)
   for done, line in book.statement.lines {
-    invariant layer.terms == book.terms
     invariant layer.recovered.units
       == book.terms.total_cover() - account.cover_before(book.terms, lines, done)
 

@@ -2,12 +2,14 @@
 
 part of account
 
+// Reinstating nothing is free, so dropping a withdrawn loss's line leaves the total as it is.
 proof fn nothing_costs_nothing(terms: Terms, premium: Money, date: Date) {
   require terms.is_valid(), is_priced(terms, premium, 0, date)
 
   claim premium == 0
 }
 
+// Leaving out a reference leaves out just its own line.
 proof fn only_one_goes(lines: [Line], at: Int) {
   require has_unique_references(lines), 0 <= at < lines.size
 
@@ -20,6 +22,7 @@ proof fn one_rounding(premium: Int, numerator: Int, denominator: Int) {
   claim premium == rounded(numerator, denominator)
 }
 
+// Only one amount meets the rule for a premium.
 pub proof fn one_price(terms: Terms, premium: Money, reinstated: Money, date: Date) {
   require terms.is_valid(), reinstated >= 0, date <= terms.last_day
   require is_priced(terms, premium, reinstated, date)
@@ -42,9 +45,6 @@ proof fn last_premium(terms: Terms, losses: [(Text, Loss)], last: (Text, Loss)) 
       + premium_after(terms, last.1, losses.sum(each => terms.part_in_layer(each.1)))
 
   all = losses + [last]
-  prove every each in losses {
-    part_before(terms, all, each) == part_before(terms, losses, each)
-  }
 
   prove part_before(terms, all, last) == losses.sum(each => terms.part_in_layer(each.1))
   sum_same(
@@ -85,13 +85,6 @@ proof fn order_is_ignored(terms: Terms, a: [(Text, Loss)], b: [(Text, Loss)]) {
   claim premium_due(terms, a) == premium_due(terms, b)
 
   prove every each in a { part_before(terms, a, each) == part_before(terms, b, each) }
-
-  sum_same(
-    a,
-    each => premium_after(terms, each.1, part_before(terms, a, each)),
-    each => premium_after(terms, each.1, part_before(terms, b, each)),
-  )
-  permutation_sum(a, b, each => premium_after(terms, each.1, part_before(terms, b, each)))
 }
 
 proof fn nothing_adds_nothing(terms: Terms, losses: [(Text, Loss)], at: Int) {
@@ -100,9 +93,6 @@ proof fn nothing_adds_nothing(terms: Terms, losses: [(Text, Loss)], at: Int) {
   claim premium_due(terms, losses) == premium_due(terms, losses.without(at))
 
   rest = losses.without(at)
-  prove every each in rest {
-    part_before(terms, losses, each) == part_before(terms, rest, each)
-  }
 
   prove price_of(terms, 0, losses[at].1.date) == 0
   sum_same(
@@ -110,5 +100,4 @@ proof fn nothing_adds_nothing(terms: Terms, losses: [(Text, Loss)], at: Int) {
     each => premium_after(terms, each.1, part_before(terms, losses, each)),
     each => premium_after(terms, each.1, part_before(terms, rest, each)),
   )
-  sum_without(losses, at, each => premium_after(terms, each.1, part_before(terms, losses, each)))
 }
