@@ -196,6 +196,7 @@ fn Account.restate(edit self, lines: [Line]) -> List<Adjustment> fails EntryErro
     error == :total_premium_too_large and identical(self, old self)
   }
 
+  claim if fails { premium_due(@terms, losses_of(lines)) > Int.max_value() }
   claim if succeeds { has_same_losses(@statement.lines, lines) }
   claim if succeeds { losses_of(@statement.lines) == losses_of(lines) }
   claim if succeeds { explains(result, lines, @statement.lines) }
