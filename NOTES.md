@@ -1,7 +1,9 @@
 # Notes
 
 ## Open questions
-None.
+1. Should a price above 100 be allowed? Some treaties charge 125% or 150% for a reinstatement, and the
+   ticket names no top price. But such a premium can pass the ceiling that SPEC.md sets (rule 5), so
+   terms with one are refused, with their own reason. Allowing them means changing that rule.
 
 ## Rules that must always hold
 1. A loss recovers its part above the retention, up to the limit, and never more than the cover that's
@@ -23,6 +25,9 @@ None.
    to 5 hold for it. Each total is the sum of the figures listed.
 10. For each reference, all the adjustments ever returned add up exactly to its figures on the
     statement, or to zero if it's withdrawn.
+11. Prices change only premiums, and never a recovery, an amount reinstated or the cover left.
+12. Cover that's reinstated free costs nothing.
+13. Terms with no prices charge every reinstatement in full.
 
 ## Other rules
 The owner decided these six:
@@ -34,6 +39,16 @@ The owner decided these six:
   account's order: by date, and then by reference, character by character in Unicode order.
 - Layers can be copied, and so can accounts, to try out a loss.
 - Only an account has references and refuses repeats.
+
+On prices:
+- The terms list no prices, or one for each reinstatement, in order. Each is a whole percentage of the
+  full price, from 0 to 100, and they may rise or fall. Any other list is refused.
+- Each limit's worth of cover that's reinstated is one reinstatement, even if it's free.
+- A loss that spans two reinstatements pays for each part at its own price. The parts are added up
+  exactly, and then rounded once.
+- The original premium ignores prices, so it has to fit in `Money` even if every reinstatement is free.
+- An account's total premium is tested for size at its prices, so lower prices can let in an entry
+  that full ones would refuse.
 
 These fill gaps:
 - If terms, a loss or an entry have several faults, the refusal names just one of them.
