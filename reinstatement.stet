@@ -123,7 +123,7 @@ pub fn Layer.new(terms: Terms) -> Layer fails TermsError {
 pub fn Layer.original_premium(self) -> Money {
   claim is_half_even(result.units, @terms.rate.units * @terms.limit.units, rate_scale)
 
-  Money.units(divide_half_even(@terms.at_rate(@terms.limit), rate_scale))
+  Money.units(divide_half_even(@terms.at_rate(@terms.limit), U128 { low: rate_scale }))
 }
 
 // The most that the rest of the contract can pay, counting the reinstatements that remain.
@@ -217,7 +217,7 @@ fn Terms.premium_for(self, amount: Money, from: Date) -> Money {
   // This is at most 63 bits of money, 40 of rate_scale and 22 of days.
   proof mul_monotonic(for_whole_period.value(), Int.max_value() * rate_scale, days_left)
   money_days = for_whole_period.checked_mul(U128 { low: u64(days_left) }) else never
-  premium = divide_half_even(money_days, rate_scale * u64(days))
+  premium = divide_half_even(money_days, u128.mul_wide(rate_scale, u64(days)))
   proof rounding.common_factor_is_ignored(
     premium,
     money_days.value(),

@@ -12,18 +12,40 @@ pub spec fn is_half_even(rounded: Int, numerator: Int, denominator: Int) -> Bool
 }
 
 // Divides exactly, and rounds half-to-even. The exact quotient has to fit in an Int.
-pub fn divide_half_even(numerator: U128, denominator: u64) -> Int {
-  proved require denominator > 0, numerator.value() <= Int.max_value() * denominator
+pub fn divide_half_even(numerator: U128, denominator: U128) -> Int {
+  proved require denominator.value() > 0
+  proved require numerator.value() <= Int.max_value() * denominator.value()
 
-  claim is_half_even(result, numerator.value(), denominator)
+  claim is_half_even(result, numerator.value(), denominator.value())
   claim result >= 0
 
-  (quotient, remainder) = numerator.divmod(U128 { low: denominator }) else never
+  (quotient, distance_down) = numerator.divmod(denominator) else never
   below = Int(quotient.low)
-  distance_down = remainder.low
-  distance_up = denominator - distance_down
+  distance_up = denominator.checked_sub(distance_down) else never
   is_tie = distance_up == distance_down
   if distance_up < distance_down or (is_tie and below % 2 == 1) { below + 1 } else { below }
+}
+
+// Multiplies and divides exactly, and rounds half-to-even. The product may be wider than 128 bits,
+// but the exact quotient has to fit in an Int.
+pub fn scale_half_even(amount: U128, factor: u32, denominator: U128) -> Int {
+  proved require factor > 0, 0 < denominator.value() < 1 << 95
+  proved require amount.value() * factor <= Int.max_value() * denominator.value()
+
+  claim is_half_even(result, amount.value() * factor, denominator.value())
+  claim result >= 0
+
+  // What divides exactly needs no rounding. It's taken out in pairs, since adding an even number
+  // doesn't change which way a tie goes.
+  (pairs, rest) = amount.divmod(denominator.checked_add(denominator) else never) else never
+  scaled_rest = rest.checked_mul(U128 { low: factor }) else never
+  rounded_rest = divide_half_even(scaled_rest, denominator)
+  spec scaled = 2 * pairs.value() * factor + rounded_rest
+  prove is_half_even(scaled, amount.value() * factor, denominator.value())
+  prove scaled <= Int.max_value()
+  prove pairs.value() <= pairs.value() * factor
+  prove pairs.value() == pairs.low
+  2 * Int(pairs.low) * factor + rounded_rest
 }
 
 // A fraction rounds the same way in any terms.

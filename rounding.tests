@@ -1,7 +1,7 @@
 import u128 { U128 }
 
 fn divide(numerator: u64, denominator: u64) -> Int {
-  divide_half_even(U128 { low: numerator }, denominator)
+  divide_half_even(U128 { low: numerator }, U128 { low: denominator })
 }
 
 test divide {
@@ -18,10 +18,10 @@ test "a tie goes to the even neighbor" {
 }
 
 test "the largest numerator and denominator round correctly" {
-  denominator = u64.max_value()
-  largest = u128.mul_wide(u64(Int.max_value()), denominator)
-  just_over_half_less = largest.wrapping_sub(U128 { low: denominator / 2 + 1 })
-  just_under_half_less = largest.wrapping_sub(U128 { low: denominator / 2 })
+  denominator = U128 { low: u64.max_value() }
+  largest = u128.mul_wide(u64(Int.max_value()), denominator.low)
+  just_over_half_less = largest.wrapping_sub(U128 { low: denominator.low / 2 + 1 })
+  just_under_half_less = largest.wrapping_sub(U128 { low: denominator.low / 2 })
 
   expect divide_half_even(largest, denominator) == Int.max_value()
   expect divide_half_even(just_under_half_less, denominator) == Int.max_value()
@@ -33,6 +33,25 @@ type Positive = Int where it >= 1
 
 test "it agrees with std's rounding" (a: Natural, b: Natural, c: Positive) {
   (part, whole) = (min(Int(b), Int(c)), max(Int(b), Int(c)))
-  rounded = divide_half_even(u128.mul_wide(u64(a), u64(part)), u64(whole))
+  rounded = divide_half_even(u128.mul_wide(u64(a), u64(part)), U128 { low: u64(whole) })
   expect a.mul_div(part, whole, :half_even) == rounded
+}
+
+test "scaling small numbers is the same as multiplying and then dividing" {
+  (amount, factor, denominator) = (each(0..30), each(1..6), each(1..7))
+  expect scale_half_even(u128.wrap(amount), u32(factor), u128.wrap(denominator))
+    == amount.mul_div(factor, denominator, :half_even)
+}
+
+test "a product that's wider than 128 bits is rounded exactly" {
+  // The products have about 140 bits, and adding `half` to the amount adds a half to the result.
+  half: i128 = 1 << 60
+  factor: u32 = 1 << 20
+  denominator = u128.wrap(2 * half * factor)
+  even = 1 << 60
+
+  expect scale_half_even(u128.wrap(2 * half * even + half), factor, denominator) == even
+  expect scale_half_even(u128.wrap(2 * half * even + half + 1), factor, denominator) == even + 1
+  expect scale_half_even(u128.wrap(2 * half * even - half), factor, denominator) == even
+  expect scale_half_even(u128.wrap(2 * half * even - half - 1), factor, denominator) == even - 1
 }
