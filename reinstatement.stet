@@ -9,7 +9,7 @@ must terminate
 import time { Date }
 import u128 { U128 }
 import ./account
-import ./rounding { divide_half_even, is_half_even }
+import ./rounding { divide_half_even, is_half_even, scale_half_even }
 
 // An amount in dollars, or any currency of 100 cents. Its `units` are micro-cents.
 pub type Money = Decimal(8)
@@ -27,6 +27,9 @@ pub type EntryError = account.EntryError
 // The `units` in a Rate of 1.
 const rate_scale = 1_000_000_000_000
 
+// Prices are percentages.
+const full_price = 100
+
 pub data Terms {
   // The part of each loss that the layer doesn't pay.
   retention: Money,
@@ -39,6 +42,9 @@ pub data Terms {
   // The contract covers both of these days.
   first_day: Date,
   last_day: Date,
+  // What each reinstatement costs, in order, from 0 for free to 100 for the full price. With no
+  // prices, each is charged in full.
+  prices: List<Int> = [],
 }
 
 pub type TermsError =
@@ -49,6 +55,9 @@ pub type TermsError =
   | ends_before_it_starts
   | cover_too_large
   | premium_too_large
+  | wrong_number_of_prices
+  | negative_price
+  | price_too_high
 
 TermsError is Shown {
   fn text(self) -> Text {
@@ -60,6 +69,9 @@ TermsError is Shown {
       :ends_before_it_starts => "the contract's last day is before its first"
       :cover_too_large => "the limit and its reinstatements add up to more than Money can hold"
       :premium_too_large => "the rate times the limit is more than Money can hold"
+      :wrong_number_of_prices => "there must be one price for each reinstatement, or no prices"
+      :negative_price => "a reinstatement's price can't be negative"
+      :price_too_high => "a reinstatement's price can't be more than 100, which is the full price"
     }
   }
 }
@@ -115,6 +127,15 @@ pub fn Layer.new(terms: Terms) -> Layer fails TermsError {
   most_premium = u128.mul_wide(u64(Int.max_value()), rate_scale)
   if terms.at_rate(terms.limit) > most_premium { fail :premium_too_large }
 
+  if not terms.prices.is_empty() and terms.prices.size != terms.reinstatements {
+    fail :wrong_number_of_prices
+  }
+
+  if terms.prices.any(price => price < 0) { fail :negative_price }
+
+  // A higher price could take a premium past its ceiling (rule 5 in NOTES.md).
+  if terms.prices.any(price => price > full_price) { fail :price_too_high }
+
   Layer { terms, recovered: 0 }
 }
 
@@ -162,6 +183,10 @@ pub fn Layer.settle(edit self, loss: Loss) -> Settlement fails LossError {
   }
 
   claim if succeeds {
+    terms.is_premium_after(old @recovered.units, result.premium, result.reinstated, loss.date)
+  }
+
+  claim if succeeds and terms.prices.is_empty() {
     terms.is_premium(result.premium, result.reinstated, loss.date)
   }
 
@@ -196,36 +221,46 @@ pub fn Layer.settle(edit self, loss: Loss) -> Settlement fails LossError {
   in_reserve = @cover_left() - available
   recovery = min(max(loss.amount - @terms.retention, 0), available)
   reinstated = min(recovery, in_reserve)
-  premium = @terms.premium_for(reinstated, loss.date)
+  premium = @terms.premium_for(reinstated, loss.date, earlier: @recovered)
   @recovered += recovery
 
   Settlement { recovery, reinstated, premium, cover_left: @cover_left() }
 }
 
-// The price of an amount of cover, from a date to the end of the contract. The limit cancels out of
-// (rate * limit) * (amount / limit) * (days left / days), which keeps the product within 128 bits.
-fn Terms.premium_for(self, amount: Money, from: Date) -> Money {
-  proved require @is_valid(), 0 <= amount <= @limit, @first_day <= from <= @last_day
+// What it costs to reinstate an amount of cover, from a date to the end of the contract, once
+// `earlier` has been recovered. The limit cancels out of
+// (rate * limit) * (amount / limit) * (price / 100) * (days left / days).
+fn Terms.premium_for(self, amount: Money, from: Date, earlier: Money) -> Money {
+  proved require @is_valid(), @can_reinstate(earlier, amount), @first_day <= from <= @last_day
 
-  claim @is_premium(result, amount, from)
+  claim @is_premium_after(earlier.units, result, amount, from)
+  claim if @prices.is_empty() { @is_premium(result, amount, from) }
   claim result >= 0 and @is_within_ceiling(result, amount)
 
   days = time.days_between(@first_day, @last_day) + 1
   days_left = time.days_between(from, @last_day) + 1
-  for_whole_period = @at_rate(amount)
 
-  // This is at most 63 bits of money, 40 of rate_scale and 22 of days.
-  proof mul_monotonic(for_whole_period.value(), Int.max_value() * rate_scale, days_left)
-  money_days = for_whole_period.checked_mul(U128 { low: u64(days_left) }) else never
-  premium = divide_half_even(money_days, u128.mul_wide(rate_scale, u64(days)))
-  proof rounding.common_factor_is_ignored(
-    premium,
-    money_days.value(),
-    rate_scale * days,
-    @limit.units,
-  )
-  proof @stays_within_ceiling(Money.units(premium), amount, days_left, days)
-  Money.units(premium)
+  // The amount is at most a limit, so it can finish one reinstatement and start the next, but no
+  // more than that.
+  number = earlier.units / @limit.units
+  first_part = min(amount, @limit - Money.units(earlier.units % @limit.units))
+  for_whole_period =
+    @at_price(first_part, number).checked_add(@at_price(amount - first_part, number + 1)) else never
+
+  denominator = u128.mul_wide(rate_scale * full_price, u64(days))
+  Money.units(scale_half_even(for_whole_period, u32(days_left), denominator))
+}
+
+// The amount times the rate and the price of a reinstatement, which are numbered from 0.
+fn Terms.at_price(self, amount: Money, number: Int) -> U128 {
+  proved require @is_valid(), 0 <= amount <= @limit
+  proved require amount == 0 or 0 <= number < @reinstatements
+
+  claim result.value() == @rate.units * amount.units * @price(number)
+
+  if amount == 0 { return u128.zero }
+  price = if @prices.is_empty() { full_price } else { @prices[number] }
+  @at_rate(amount).checked_mul(U128 { low: u64(price) }) else never
 }
 
 // The amount times the rate, unrounded, in units of 1 / rate_scale of a micro-cent.
@@ -246,6 +281,8 @@ pub spec fn Terms.is_valid(self) -> Bool {
     and @first_day <= @last_day
     and @total_cover() <= Int.max_value()
     and @rate.units * @limit.units <= Int.max_value() * rate_scale
+    and (@prices.is_empty() or @prices.size == @reinstatements)
+    and every price in @prices { 0 <= price <= 100 }
 }
 
 pub spec fn Terms.has_fault(self, error: TermsError) -> Bool {
@@ -257,6 +294,9 @@ pub spec fn Terms.has_fault(self, error: TermsError) -> Bool {
     :ends_before_it_starts => @last_day < @first_day
     :cover_too_large => @total_cover() > Int.max_value()
     :premium_too_large => @rate.units * @limit.units > Int.max_value() * rate_scale
+    :wrong_number_of_prices => @prices.size > 0 and @prices.size != @reinstatements
+    :negative_price => any price in @prices { price < 0 }
+    :price_too_high => any price in @prices { price > 100 }
   }
 }
 
@@ -270,13 +310,49 @@ pub spec fn Terms.part_in_layer(self, loss: Loss) -> Int {
 pub spec fn Terms.days_from(self, date: Date) -> Int { time.days_between(date, @last_day) + 1 }
 
 // Whether `premium` is the original premium, times the fraction of the limit that's reinstated,
-// times the fraction of the period that's left, rounded once.
+// times the fraction of the period that's left, rounded once. That's the full price.
 pub spec fn Terms.is_premium(self, premium: Money, reinstated: Money, date: Date) -> Bool {
   is_half_even(
     premium.units,
     (@rate.units * @limit.units) * reinstated.units * @days_from(date),
     rate_scale * @limit.units * @days_from(@first_day),
   )
+}
+
+// The same, when `earlier` has been recovered before, and each part of what's reinstated is charged
+// at the price of the reinstatement that it falls in.
+pub spec fn Terms.is_premium_after(
+  self,
+  earlier: Int,
+  premium: Money,
+  reinstated: Money,
+  date: Date,
+) -> Bool {
+  is_half_even(
+    premium.units,
+    (@rate.units * @limit.units) * @priced(earlier, reinstated.units) * @days_from(date),
+    rate_scale * 100 * @limit.units * @days_from(@first_day),
+  )
+}
+
+// Each part of an amount that's reinstated, times its price, added up over all the reinstatements.
+pub spec fn Terms.priced(self, earlier: Int, amount: Int) -> Int {
+  opaque
+  range_list(0, @reinstatements).sum(number => @part_in(number, earlier, amount) * @price(number))
+}
+
+// Reinstatement 0 is the first limit's worth of cover that's reinstated, 1 is the next, and so on.
+pub spec fn Terms.part_in(self, number: Int, earlier: Int, amount: Int) -> Int {
+  start = @limit.units * number
+  max(min(earlier + amount, start + @limit.units) - max(earlier, start), 0)
+}
+
+pub spec fn Terms.price(self, number: Int) -> Int { @prices.get(number) else 100 }
+
+spec fn Terms.can_reinstate(self, earlier: Money, amount: Money) -> Bool {
+  earlier >= 0
+    and 0 <= amount <= @limit
+    and (amount == 0 or earlier.units + amount.units <= @limit.units * @reinstatements)
 }
 
 // The ceiling is the original premium times the fraction of the limit that's reinstated, which

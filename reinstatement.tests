@@ -178,6 +178,96 @@ test "the largest premium over the longest period is exact" {
   expect Layer.new(Terms { ..terms, rate: 7.000000000001 }) fails :premium_too_large
 }
 
+// The terms of the cases for prices, at an original premium of $625,000.
+fn with_prices(prices: [Int]) -> Terms {
+  Terms { ..usual, rate: 0.125, reinstatements: prices.size, prices }
+}
+
+// The loss's recovery, amount reinstated and premium.
+fn Layer.figures(edit self, date: Str, amount: Money) -> (Money, Money, Money) {
+  paid = @settle(loss(date, amount))
+  (paid.recovery, paid.reinstated, paid.premium)
+}
+
+test "the first reinstatement is free, the second is half price and the third is full" {
+  var layer = Layer.new(with_prices([0, 50, 100]))
+  expect layer.figures("2027-01-15", 6_000_000) == (5_000_000, 5_000_000, 0)
+  expect layer.figures("2027-04-01", 6_000_000) == (5_000_000, 5_000_000, 235_445.20547945)
+  expect layer.figures("2027-12-15", 6_000_000) == (5_000_000, 5_000_000, 29_109.58904110)
+  expect layer.figures("2027-12-20", 6_000_000) == (5_000_000, 0, 0)
+  expect layer.cover_left() == 0
+}
+
+test "a free reinstatement runs out partway through a loss" {
+  var layer = Layer.new(with_prices([0, 50, 100]))
+  expect layer.figures("2027-03-01", 4_000_000) == (3_000_000, 3_000_000, 0)
+  expect layer.figures("2027-04-01", 5_000_000) == (4_000_000, 4_000_000, 94_178.08219178)
+  expect layer.cover_left() == 13_000_000
+}
+
+test "prices can fall" {
+  var layer = Layer.new(with_prices([100, 50]))
+  expect layer.figures("2027-01-01", 4_000_000) == (3_000_000, 3_000_000, 375_000)
+  expect layer.figures("2027-01-01", 5_000_000) == (4_000_000, 4_000_000, 375_000)
+  expect layer.figures("2027-01-01", 6_000_000) == (5_000_000, 3_000_000, 187_500)
+  expect layer.cover_left() == 3_000_000
+}
+
+test "a price scales the reinstatement premium, and not the original one" {
+  cases: List<(Terms, Money)> = [
+    (Terms { ..usual, rate: 0.125 }, 282_534.24657534),
+    (with_prices([100]), 282_534.24657534),
+    (with_prices([75]), 211_900.68493151),
+  ]
+
+  for (terms, premium) in cases {
+    var layer = Layer.new(terms)
+    expect layer.figures("2027-04-01", 4_000_000) == (3_000_000, 3_000_000, premium)
+    expect layer.original_premium() == 625_000
+  }
+}
+
+test "a loss that spans two reinstatements is rounded only once" {
+  // The parts cost 0.4 and 0.3 of a micro-cent, and each would round to nothing.
+  var layer =
+    Layer.new(Terms { ..with_prices([40, 30]), retention: 0, limit: Money.units(2), rate: 1 })
+  expect layer.figures("2027-01-01", Money.units(1)).2 == 0
+  expect layer.figures("2027-01-01", Money.units(2)).2.units == 1
+}
+
+test "the largest premium over the longest period is exact at any price" {
+  terms = Terms {
+    retention: 0,
+    limit: Money.units(Int.max_value() / 7),
+    reinstatements: 2,
+    rate: 7,
+    first_day: day("0000-01-01"),
+    last_day: day("9999-12-31"),
+    prices: [99, 100],
+  }
+
+  var layer = Layer.new(terms)
+  expect layer.figures("0000-01-01", Money.units(Int.max_value() / 49)).2.units
+    == 1_304_448_330_926_604_007
+  expect layer.figures("0000-01-02", most_money).2.units == 9_144_312_058_624_872_033
+}
+
+test "prices that can't be honored are refused" {
+  two = Terms { ..usual, reinstatements: 2 }
+  expect Layer.new(Terms { ..two, prices: [50, each(-1, Int.min_value())] }) fails :negative_price
+  expect Layer.new(Terms { ..two, prices: [50, each(101, Int.max_value())] }) fails :price_too_high
+  expect Layer.new(Terms { ..two, prices: [50] }) fails :wrong_number_of_prices
+  expect Layer.new(Terms { ..two, prices: [0, 50, 100] }) fails :wrong_number_of_prices
+
+  no_reinstatements = Terms { ..usual, reinstatements: 0 }
+  expect Layer.new(Terms { ..no_reinstatements, prices: [100] }) fails :wrong_number_of_prices
+  expect Layer.new(Terms { ..no_reinstatements, prices: [] }).cover_left() == 5_000_000
+}
+
+test "free reinstatements don't excuse an original premium that's too large" {
+  expect Layer.new(Terms { ..with_prices([0]), rate: 20_000 }) fails :premium_too_large
+}
+
 // The words that a caller would show, or none if the terms are accepted.
 fn terms_refusal(terms: Terms) -> Text? {
   _ = Layer.new(terms) catch e { return "{e}" }
@@ -196,6 +286,15 @@ test "refused terms are told what's wrong with them" {
       "the limit and its reinstatements add up to more than Money can hold",
     ),
     (Terms { ..usual, rate: 20_000 }, "the rate times the limit is more than Money can hold"),
+    (
+      Terms { ..usual, prices: [0, 50] },
+      "there must be one price for each reinstatement, or no prices",
+    ),
+    (Terms { ..usual, prices: [-1] }, "a reinstatement's price can't be negative"),
+    (
+      Terms { ..usual, prices: [101] },
+      "a reinstatement's price can't be more than 100, which is the full price",
+    ),
   ]
 
   for (terms, words) in cases { expect terms_refusal(terms) == words }
