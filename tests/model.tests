@@ -1,5 +1,6 @@
 // Compares the package with a plain ledger, which keeps the cover and the reinstatements apart as
 // an analyst would, and shares no arithmetic with it.
+import big { Integer }
 import random
 import reinstatement { Layer, Loss, Money, Rate, Terms }
 import time { Date }
@@ -12,6 +13,7 @@ data Contract {
   rate: Int,
   days: Int,
   first_day: Date = Date { year: 0, month: 1, day: 1 },
+  prices: List<Int> = [],
 }
 
 data Claim { day: Int, amount: Int }
@@ -30,6 +32,7 @@ fn new_layer(contract: Contract) -> Layer {
     rate: Rate.units(contract.rate),
     first_day: contract.first_day,
     last_day: contract.date_of(contract.days - 1),
+    prices: contract.prices,
   })
 }
 
@@ -40,9 +43,34 @@ fn nearest(numerator: i128, denominator: i128) -> i128 {
   if was_tie { rounded - rounded % 2 } else { rounded }
 }
 
+// How many reinstatements are used up, and how much of the next one.
+type Reinstatements { finished: Int = 0, used: Int = 0 }
+
+// Uses up reinstatements in turn to restore the amount, and adds up each part times its price.
+fn Reinstatements.restore(edit self, contract: Contract, amount: Int) -> i128 {
+  var to_restore = amount, priced: i128 = 0
+  while to_restore > 0 {
+    part = min(to_restore, contract.limit - @used)
+    priced += i128(part) * contract.prices[@finished]
+    to_restore -= part
+    @used += part
+    if @used == contract.limit { self = Reinstatements { finished: @finished + 1 } }
+  }
+
+  priced
+}
+
+// With prices, the product can be too wide for an i128.
+fn priced_premium(contract: Contract, priced: i128, day: Int) -> i128 {
+  exact = Integer.from_i128(priced).mul_int(contract.rate).mul_int(contract.days - day)
+  denominator = Integer.from_int(100 * trillion).mul_int(contract.days)
+  exact.div_rounded(denominator, :half_even)?.to_i128() else panic("a premium fits in Money")
+}
+
 fn expect_agreement(contract: Contract, claims: [Claim]) {
   var layer = new_layer(contract)
   var cover = contract.limit, reinstatable = contract.limit * contract.reinstatements
+  var reinstatements = Reinstatements {}
   expect layer.original_premium().units == nearest(i128(contract.rate) * contract.limit, trillion)
 
   for each_claim in claims {
@@ -59,10 +87,14 @@ fn expect_agreement(contract: Contract, claims: [Claim]) {
     reinstated = min(recovery, reinstatable)
     cover += reinstated - recovery
     reinstatable -= reinstated
-    premium = nearest(
-      i128(contract.rate) * reinstated * (contract.days - day),
-      i128(trillion) * contract.days,
-    )
+    premium = if contract.prices.is_empty() {
+      nearest(
+        i128(contract.rate) * reinstated * (contract.days - day),
+        i128(trillion) * contract.days,
+      )
+    } else {
+      priced_premium(contract, reinstatements.restore(contract, reinstated), day)
+    }
 
     settlement = layer.settle(loss)
     expect settlement.recovery.units == recovery
@@ -89,6 +121,24 @@ test "every small contract agrees with the ledger" {
       claims =
         List.filled_by(5, i => Claim { day: (first + i) % contract.days, amount: amounts[i] })
       expect_agreement(contract, claims)
+    }
+  }
+}
+
+test "every small contract with prices agrees with the ledger" {
+  contract = Contract {
+    retention: 0,
+    limit: each(1, 3, 4),
+    reinstatements: 3,
+    rate: each(trillion, 7 * trillion),
+    days: 2,
+    prices: [each(0, 50, 100), each(0, 25, 100), each(0, 99)],
+  }
+
+  for first in 0..5 {
+    for second in 0..5 {
+      amounts = [first, second, first, 4, second, 4, 4]
+      expect_agreement(contract, List.filled_by(7, i => Claim { day: i % 2, amount: amounts[i] }))
     }
   }
 }
@@ -141,6 +191,26 @@ test "a treaty agrees with the ledger as its cover runs out, between refused los
     claims.push(Claim { day, amount })
   }
 
+  expect_agreement(contract, claims)
+}
+
+// The rate goes up to the highest that the limit allows, so the largest products pass 128 bits.
+test "a contract of any size agrees with the ledger at any prices" (seed: u64) {
+  var rng = random.new(seed)
+  reinstatements = 1 + rng.below(6)
+  limit = 1 + rng.below(Int.max_value() / 7 / 1000.pow(rng.below(6)))
+  highest_rate = Int(min(i128(Int.max_value()) * trillion / limit, i128(Int.max_value())))
+  contract = Contract {
+    retention: rng.below(limit),
+    limit,
+    reinstatements,
+    rate: highest_rate - rng.below(highest_rate),
+    days: 1 + rng.below([3, 366, 3_652_425][rng.below(3)]),
+    prices: List.filled_by(reinstatements, _ => [0, 100, rng.below(101)][rng.below(3)]),
+  }
+
+  claims =
+    List.filled_by(20, _ => Claim { day: rng.below(contract.days), amount: rng.below(2 * limit) })
   expect_agreement(contract, claims)
 }
 
