@@ -42,6 +42,28 @@ test "an account refuses the terms that a layer refuses" {
   expect Account.new(Terms { ..usual, rate: 20_000 }) fails :premium_too_large
 }
 
+test "an account refuses the prices that a layer refuses" {
+  two = Terms { ..usual, reinstatements: 2 }
+  expect Account.new(Terms { ..two, prices: [50, -1] }) fails :negative_price
+  expect Account.new(Terms { ..two, prices: [50, 101] }) fails :price_too_high
+  expect Account.new(Terms { ..two, prices: [50] }) fails :wrong_number_of_prices
+  expect Account.new(Terms { ..two, prices: [0, 50, 100] }) fails :wrong_number_of_prices
+
+  no_reinstatements = Terms { ..usual, reinstatements: 0 }
+  expect Account.new(Terms { ..no_reinstatements, prices: [100] }) fails :wrong_number_of_prices
+  expect Account.new(Terms { ..no_reinstatements, prices: [] }).totals() == (0, 0, 0, 5_000_000)
+}
+
+test "a late report takes the free reinstatement, and gives it back when it's withdrawn" {
+  var account = Account.new(Terms { ..usual, reinstatements: 2, prices: [0, 100] })
+  expect account.report("B", loss("2027-12-15", 6_000_000))
+    == [change("B", 5_000_000, 5_000_000, 0)]
+  expect account.report("A", loss("2027-01-15", 6_000_000))
+    == [change("A", 5_000_000, 5_000_000, 0), change("B", 0, 0, 29_109.58904110)]
+  expect account.withdraw("A")
+    == [change("A", -5_000_000, -5_000_000, 0), change("B", 0, 0, -29_109.58904110)]
+}
+
 test "a late report takes the reinstatement from a later loss" {
   var account = Account.new(usual)
   expect account.report("B", loss("2027-12-15", 6_000_000))
@@ -224,6 +246,19 @@ test "an entry is refused if the total premium would be too large" {
   accepted = account
   expect account.revise("B", loss("2027-01-01", 10_000_000_000)) fails :total_premium_too_large
   expect account == accepted
+}
+
+test "the total premium is tested for size at the account's prices" {
+  var account = Account.new(Terms { ..costly, prices: [100, 0, 50, 50, 0] })
+  for at in 0..3 {
+    _ = account.report("L{at}", loss("2027-01-01", 10_000_000_000))
+  }
+
+  expect account.statement.total_premium == 75_000_000_000
+
+  before = account
+  expect account.report("L3", loss("2027-01-01", 10_000_000_000)) fails :total_premium_too_large
+  expect account == before
 }
 
 test "the total premium can be as large as Money, and even a withdrawal can't take it further" {

@@ -166,10 +166,9 @@ table Scale | most_limit: Int           | most_rate: Int {
   largest   | 1_000_000_000_000_000_000 | 9_000_000_000_000
 }
 
-test "an account agrees with settling the year again by hand" (seed: u64, scale: Scale) {
-  var rng = random.new(seed)
+fn random_terms(edit rng: random.Rng, scale: Scale) -> Terms {
   first_day = Date.from_day_number(rng.below(50_000))
-  terms = Terms {
+  Terms {
     retention: Money.units(rng.below(scale.most_limit / 2)),
     limit: Money.units(scale.most_limit - rng.below(scale.most_limit / 2)),
     reinstatements: rng.below(5),
@@ -177,6 +176,19 @@ test "an account agrees with settling the year again by hand" (seed: u64, scale:
     first_day,
     last_day: Date.from_day_number(first_day.day_number() + rng.below(9)),
   }
+}
 
+test "an account agrees with settling the year again by hand" (seed: u64, scale: Scale) {
+  var rng = random.new(seed)
+  terms = random_terms(edit rng, scale)
+  expect_agreement(terms, List.filled_by(80, _ => random_entry(edit rng, terms)))
+}
+
+test "an account with prices agrees with settling the year again by hand" (
+  seed: u64,
+  scale: Scale,
+) {
+  var rng = random.new(seed), terms = random_terms(edit rng, scale)
+  terms.prices = List.filled_by(terms.reinstatements, _ => [0, 100, rng.below(101)][rng.below(3)])
   expect_agreement(terms, List.filled_by(80, _ => random_entry(edit rng, terms)))
 }
