@@ -221,45 +221,84 @@ pub fn Layer.settle(edit self, loss: Loss) -> Settlement fails LossError {
   in_reserve = @cover_left() - available
   recovery = min(max(loss.amount - @terms.retention, 0), available)
   reinstated = min(recovery, in_reserve)
-  premium = @terms.premium_for(reinstated, loss.date, earlier: @recovered)
+  premium = if @terms.prices.is_empty() {
+    @terms.premium_for(reinstated, loss.date)
+  } else {
+    @terms.premium_at_prices(reinstated, loss.date, earlier: @recovered)
+  }
+
   @recovered += recovery
 
   Settlement { recovery, reinstated, premium, cover_left: @cover_left() }
 }
 
-// What it costs to reinstate an amount of cover, from a date to the end of the contract, once
-// `earlier` has been recovered. The limit cancels out of
-// (rate * limit) * (amount / limit) * (price / 100) * (days left / days).
-fn Terms.premium_for(self, amount: Money, from: Date, earlier: Money) -> Money {
-  proved require @is_valid(), @can_reinstate(earlier, amount), @first_day <= from <= @last_day
+// The full price of an amount of cover, from a date to the end of the contract. The limit cancels
+// out of (rate * limit) * (amount / limit) * (days left / days), which keeps the product within 128
+// bits.
+fn Terms.premium_for(self, amount: Money, from: Date) -> Money {
+  proved require @is_valid(), 0 <= amount <= @limit, @first_day <= from <= @last_day
 
-  claim @is_premium_after(earlier.units, result, amount, from)
-  claim if @prices.is_empty() { @is_premium(result, amount, from) }
+  claim @is_premium(result, amount, from)
   claim result >= 0 and @is_within_ceiling(result, amount)
 
   days = time.days_between(@first_day, @last_day) + 1
   days_left = time.days_between(from, @last_day) + 1
+  for_whole_period = @at_rate(amount)
 
-  // The amount is at most a limit, so it can finish one reinstatement and start the next, but no
-  // more than that.
-  number = earlier.units / @limit.units
-  first_part = min(amount, @limit - Money.units(earlier.units % @limit.units))
-  for_whole_period =
-    @at_price(first_part, number).checked_add(@at_price(amount - first_part, number + 1)) else never
+  // This is at most 63 bits of money, 40 of rate_scale and 22 of days.
+  proof mul_monotonic(for_whole_period.value(), Int.max_value() * rate_scale, days_left)
+  money_days = for_whole_period.checked_mul(U128 { low: u64(days_left) }) else never
+  premium = divide_half_even(money_days, u128.mul_wide(rate_scale, u64(days)))
+  proof rounding.common_factor_is_ignored(
+    premium,
+    money_days.value(),
+    rate_scale * days,
+    @limit.units,
+  )
+  proof @stays_within_ceiling(Money.units(premium), amount, days_left, days)
+  Money.units(premium)
+}
 
+// The same at the terms' prices, once `earlier` has been recovered. The product can pass 128 bits,
+// which takes about twice as long to round.
+fn Terms.premium_at_prices(self, amount: Money, from: Date, earlier: Money) -> Money {
+  proved require @is_valid(), @prices.size > 0, @can_reinstate(earlier, amount)
+  proved require @first_day <= from <= @last_day
+
+  claim @is_premium_after(earlier.units, result, amount, from)
+  claim result >= 0 and @is_within_ceiling(result, amount)
+
+  days = time.days_between(@first_day, @last_day) + 1
+  days_left = time.days_between(from, @last_day) + 1
+  for_whole_period = @at_prices(amount, earlier)
   denominator = u128.mul_wide(rate_scale * full_price, u64(days))
   Money.units(scale_half_even(for_whole_period, u32(days_left), denominator))
 }
 
-// The amount times the rate and the price of a reinstatement, which are numbered from 0.
-fn Terms.at_price(self, amount: Money, number: Int) -> U128 {
-  proved require @is_valid(), 0 <= amount <= @limit
-  proved require amount == 0 or 0 <= number < @reinstatements
+// The rate times each part of the amount, times that part's price.
+fn Terms.at_prices(self, amount: Money, earlier: Money) -> U128 {
+  proved require @is_valid(), @prices.size > 0, @can_reinstate(earlier, amount)
 
-  claim result.value() == @rate.units * amount.units * @price(number)
+  claim result.value() == @rate.units * @priced(earlier.units, amount.units)
 
   if amount == 0 { return u128.zero }
-  price = if @prices.is_empty() { full_price } else { @prices[number] }
+
+  // The amount is at most a limit, so it can finish one reinstatement and start the next, but no
+  // more than that.
+  number = earlier.units / @limit.units
+  left_of_it = @limit - Money.units(earlier.units % @limit.units)
+  if amount <= left_of_it { return @at_price(amount, @prices[number]) }
+
+  to_finish = @at_price(left_of_it, @prices[number])
+  to_start_next = @at_price(amount - left_of_it, @prices[number + 1])
+  to_finish.checked_add(to_start_next) else never
+}
+
+fn Terms.at_price(self, amount: Money, price: Int) -> U128 {
+  proved require @is_valid(), 0 <= amount <= @limit, 0 <= price <= full_price
+
+  claim result.value() == @rate.units * amount.units * price
+
   @at_rate(amount).checked_mul(U128 { low: u64(price) }) else never
 }
 
