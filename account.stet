@@ -180,7 +180,12 @@ pub fn Account.withdraw(edit self, reference: Str) -> List<Adjustment> fails Ent
   prove losses_of(lines).without(at) == wanted
   proof nothing_adds_nothing(@terms, losses_of(lines), at)
   adjustments = @restate(lines)
-  proof nothing_costs_nothing(@terms, @statement.lines[at].premium, @statement.lines[at].date)
+  proof nothing_costs_nothing(
+    @terms,
+    @terms.total_cover() - cover_before(@terms, @statement.lines, at),
+    @statement.lines[at].premium,
+    @statement.lines[at].date,
+  )
   @statement.lines.remove(at)
   adjustments
 }
@@ -268,9 +273,10 @@ fn statement_of(terms: Terms, lines: [Line]) -> Statement fails EntryError {
       == min(lines[..done].sum(each => terms.part_in_layer(each.loss())), terms.total_cover())
     invariant total_premium.units == premium_due(terms, losses_of(lines[..done]))
 
+    spec earlier = layer.recovered.units
     paid = layer.settle(Loss { date: line.date, amount: line.amount }) catch _ { never }
     Settlement { recovery, reinstated, premium, cover_left } = paid
-    proof one_price(terms, premium, reinstated, line.date)
+    proof one_price(terms, earlier, premium, reinstated, line.date)
     proof next_premium(terms, lines, done)
     proof premium_never_falls(terms, lines, done + 1)
     total_reinstated += reinstated
@@ -379,12 +385,18 @@ pub spec fn settles(terms: Terms, line: Line, unused: Int) -> Bool {
     and line.recovery.units == min(terms.part_in_layer(line.loss()), unused)
     and line.reinstated.units == min(line.recovery.units, max(unused - terms.limit.units, 0))
     and line.cover_left.units == unused - line.recovery.units
-    and is_priced(terms, line.premium, line.reinstated, line.date)
+    and is_priced(terms, terms.total_cover() - unused, line.premium, line.reinstated, line.date)
 }
 
-pub spec fn is_priced(terms: Terms, premium: Money, reinstated: Money, date: Date) -> Bool {
+pub spec fn is_priced(
+  terms: Terms,
+  earlier: Int,
+  premium: Money,
+  reinstated: Money,
+  date: Date,
+) -> Bool {
   opaque
-  terms.is_premium(premium, reinstated, date)
+  terms.is_premium_after(earlier, premium, reinstated, date)
 }
 
 pub spec fn adds_up(terms: Terms, statement: Statement) -> Bool {
@@ -410,17 +422,23 @@ pub spec fn part_before(terms: Terms, losses: [(Text, Loss)], this: (Text, Loss)
 // The premium for a loss, when the parts in the layer of those before it add up to `earlier`.
 pub spec fn premium_after(terms: Terms, loss: Loss, earlier: Int) -> Int {
   reinstatable = max(terms.total_cover() - terms.limit.units - earlier, 0)
-  price_of(terms, min(terms.part_in_layer(loss), reinstatable), loss.date)
+  price_of(
+    terms,
+    min(earlier, terms.total_cover()),
+    min(terms.part_in_layer(loss), reinstatable),
+    loss.date,
+  )
 }
 
-pub spec fn price_of(terms: Terms, reinstated: Int, date: Date) -> Int {
+pub spec fn price_of(terms: Terms, earlier: Int, reinstated: Int, date: Date) -> Int {
   opaque
 
   claim result >= 0
 
   rounded(
-    (terms.rate.units * terms.limit.units) * reinstated * terms.days_from(date),
-    1_000_000_000_000 * terms.limit.units * terms.days_from(terms.first_day),
+    (terms.rate.units * terms.limit.units) * terms.priced(earlier, reinstated)
+      * terms.days_from(date),
+    1_000_000_000_000 * 100 * terms.limit.units * terms.days_from(terms.first_day),
   )
 }
 

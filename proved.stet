@@ -69,7 +69,12 @@ spec fn settles(terms: Terms, settlement: Settlement, loss: Loss, earlier: [Loss
     and settlement.reinstated.units
       == min(settlement.recovery.units, max(unused - terms.limit.units, 0))
     and settlement.cover_left.units == unused - settlement.recovery.units
-    and terms.is_premium(settlement.premium, settlement.reinstated, loss.date)
+    and terms.is_premium_after(
+      due_for(terms, earlier),
+      settlement.premium,
+      settlement.reinstated,
+      loss.date,
+    )
 }
 
 // What an auditor would recompute. These claims use none of the package's spec functions or
@@ -79,12 +84,19 @@ pub fn settle_one(edit layer: Layer, loss: Loss) -> Settlement {
   spec rate = terms.rate.units
   spec days = terms.last_day.day_number() - terms.first_day.day_number() + 1
   spec days_gone = loss.date.day_number() - terms.first_day.day_number()
+  spec before = (old layer).recovered.units
 
   claim succeeds
     == (loss.amount >= 0 and layer.terms.first_day <= loss.date <= layer.terms.last_day)
 
-  claim if succeeds {
+  claim if succeeds and terms.prices.is_empty() {
     is_within_half(result.premium.units, rate * result.reinstated.units * (days - days_gone), days)
+  }
+
+  // With prices, the loss is charged for how far it moves the running bill.
+  claim if succeeds and not terms.prices.is_empty() {
+    moved = running_bill(terms, before + result.reinstated.units) - running_bill(terms, before)
+    is_within_half(result.premium.units, rate * moved * (days - days_gone), 100 * days)
   }
 
   // What the rounded ceiling means for the unrounded one, the rate times the amount reinstated.
@@ -103,18 +115,56 @@ pub fn settle_one(edit layer: Layer, loss: Loss) -> Settlement {
   // The package counts back from the last day, and these claims count on from the first.
   prove terms.days_from(terms.first_day) == days
   prove terms.days_from(loss.date) == days - days_gone
-  proof limit_cancels(
-    settlement.premium.units,
-    rate,
-    terms.limit.units,
-    settlement.reinstated.units,
-    days - days_gone,
-    days,
-  )
+  spec amount = settlement.reinstated.units
+  proof if terms.prices.is_empty() {
+    limit_cancels(settlement.premium.units, rate, terms.limit.units, amount, days - days_gone, days)
+  } else {
+    bill_moves(terms, before, amount)
+    limit_cancels(
+      settlement.premium.units,
+      rate,
+      terms.limit.units,
+      terms.priced(before, amount),
+      days - days_gone,
+      100 * days,
+    )
+  }
+
   spec below = exact / 1_000_000_000_000
   prove rounding.is_half_even(below, exact, 1_000_000_000_000)
     or rounding.is_half_even(below + 1, exact, 1_000_000_000_000)
   settlement
+}
+
+// The first `amount` of cover that's reinstated, at its prices: a limit for each reinstatement
+// that's finished, and what's been used of the next.
+spec fn running_bill(terms: Terms, amount: Int) -> Int {
+  limit = terms.limit.units
+  if limit <= 0 or amount < 0 { return 0 }
+  finished = min(amount / limit, terms.prices.size)
+  limit * terms.prices[..finished].sum() + (amount % limit) * (terms.prices.get(finished) else 0)
+}
+
+proof fn bill_moves(terms: Terms, before: Int, amount: Int) {
+  require terms.is_valid(), terms.prices.size > 0, before >= 0, 0 <= amount <= terms.limit.units
+  require amount == 0 or before + amount <= terms.limit.units * terms.reinstatements
+
+  claim running_bill(terms, before + amount) - running_bill(terms, before)
+    == terms.priced(before, amount)
+
+  terms.spans_two(before, amount)
+  limit = terms.limit.units
+  number = before / limit
+  if amount > 0 {
+    if before % limit + amount < limit {
+      prove (before + amount) / limit == number
+      prove (before + amount) % limit == before % limit + amount
+    } else {
+      prove (before + amount) / limit == number + 1
+      prove (before + amount) % limit == before % limit + amount - limit
+      prove terms.prices[..number + 1].sum() == terms.prices[..number].sum() + terms.prices[number]
+    }
+  }
 }
 
 // Whether the premium is within half a micro-cent of its exact value, and is even if it's just that
@@ -176,8 +226,9 @@ proof fn same_figures(terms: Terms, a: [Line], b: [Line], count: Int) {
   if count > 0 {
     at = count - 1
     same_figures(terms, a, b, at)
-    account.one_price(terms, a[at].premium, a[at].reinstated, a[at].date)
-    account.one_price(terms, b[at].premium, b[at].reinstated, b[at].date)
+    earlier = terms.total_cover() - account.cover_before(terms, a, at)
+    account.one_price(terms, earlier, a[at].premium, a[at].reinstated, a[at].date)
+    account.one_price(terms, earlier, b[at].premium, b[at].reinstated, b[at].date)
   }
 }
 
@@ -193,9 +244,10 @@ pub fn agrees_with_a_layer(book: Account) -> Bool {
     invariant layer.recovered.units
       == book.terms.total_cover() - account.cover_before(book.terms, lines, done)
 
+    spec earlier = layer.recovered.units
     paid = layer.settle(Loss { date: line.date, amount: line.amount })
-    proof account.one_price(book.terms, paid.premium, paid.reinstated, line.date)
-    proof account.one_price(book.terms, line.premium, line.reinstated, line.date)
+    proof account.one_price(book.terms, earlier, paid.premium, paid.reinstated, line.date)
+    proof account.one_price(book.terms, earlier, line.premium, line.reinstated, line.date)
     Line { recovery, reinstated, premium, cover_left, .. } = line
     if paid != Settlement { recovery, reinstated, premium, cover_left } { return false }
   }

@@ -6,6 +6,8 @@ must be proved
 must not panic
 must terminate
 
+part proofs/reinstatement
+
 import time { Date }
 import u128 { U128 }
 import ./account
@@ -227,6 +229,10 @@ pub fn Layer.settle(edit self, loss: Loss) -> Settlement fails LossError {
     @terms.premium_at_prices(reinstated, loss.date, earlier: @recovered)
   }
 
+  proof if @terms.prices.is_empty() {
+    @terms.no_prices_is_full_price(@recovered, premium, reinstated, loss.date)
+  }
+
   @recovered += recovery
 
   Settlement { recovery, reinstated, premium, cover_left: @cover_left() }
@@ -272,7 +278,25 @@ fn Terms.premium_at_prices(self, amount: Money, from: Date, earlier: Money) -> M
   days_left = time.days_between(from, @last_day) + 1
   for_whole_period = @at_prices(amount, earlier)
   denominator = u128.mul_wide(rate_scale * full_price, u64(days))
-  Money.units(scale_half_even(for_whole_period, u32(days_left), denominator))
+  proof @at_most_full_price(earlier.units, amount.units)
+  prove for_whole_period.value() <= @rate.units * amount.units * 100
+  prove for_whole_period.value() <= Int.max_value() * rate_scale * 100
+  prove for_whole_period.value() * days_left <= Int.max_value() * rate_scale * 100 * days
+  premium = scale_half_even(for_whole_period, u32(days_left), denominator)
+  proof rounding.common_factor_is_ignored(
+    premium,
+    for_whole_period.value() * days_left,
+    denominator.value(),
+    @limit.units,
+  )
+  proof @prices_stay_within_ceiling(
+    Money.units(premium),
+    amount,
+    for_whole_period.value(),
+    days_left,
+    days,
+  )
+  Money.units(premium)
 }
 
 // The rate times each part of the amount, times that part's price.
@@ -281,6 +305,7 @@ fn Terms.at_prices(self, amount: Money, earlier: Money) -> U128 {
 
   claim result.value() == @rate.units * @priced(earlier.units, amount.units)
 
+  proof @spans_two(earlier.units, amount.units)
   if amount == 0 { return u128.zero }
 
   // The amount is at most a limit, so it can finish one reinstatement and start the next, but no
@@ -298,6 +323,7 @@ fn Terms.at_price(self, amount: Money, price: Int) -> U128 {
   proved require @is_valid(), 0 <= amount <= @limit, 0 <= price <= full_price
 
   claim result.value() == @rate.units * amount.units * price
+  claim result.value() <= Int.max_value() * rate_scale * full_price
 
   @at_rate(amount).checked_mul(U128 { low: u64(price) }) else never
 }
@@ -377,6 +403,10 @@ pub spec fn Terms.is_premium_after(
 // Each part of an amount that's reinstated, times its price, added up over all the reinstatements.
 pub spec fn Terms.priced(self, earlier: Int, amount: Int) -> Int {
   opaque
+
+  claim if amount == 0 { result == 0 }
+  claim if @is_valid() { result >= 0 }
+
   range_list(0, @reinstatements).sum(number => @part_in(number, earlier, amount) * @price(number))
 }
 

@@ -3,8 +3,8 @@
 part of account
 
 // Reinstating nothing is free, so dropping a withdrawn loss's line leaves the total as it is.
-proof fn nothing_costs_nothing(terms: Terms, premium: Money, date: Date) {
-  require terms.is_valid(), is_priced(terms, premium, 0, date)
+proof fn nothing_costs_nothing(terms: Terms, earlier: Int, premium: Money, date: Date) {
+  require terms.is_valid(), is_priced(terms, earlier, premium, 0, date)
 
   claim premium == 0
 }
@@ -23,16 +23,19 @@ proof fn one_rounding(premium: Int, numerator: Int, denominator: Int) {
 }
 
 // Only one amount meets the rule for a premium.
-pub proof fn one_price(terms: Terms, premium: Money, reinstated: Money, date: Date) {
+pub proof fn one_price(terms: Terms, earlier: Int, premium: Money, reinstated: Money, date: Date) {
   require terms.is_valid(), reinstated >= 0, date <= terms.last_day
-  require is_priced(terms, premium, reinstated, date)
+  require is_priced(terms, earlier, premium, reinstated, date)
 
-  claim premium.units == price_of(terms, reinstated.units, date)
+  claim premium.units == price_of(terms, earlier, reinstated.units, date)
+
+  prove terms.priced(earlier, reinstated.units) >= 0
 
   one_rounding(
     premium.units,
-    (terms.rate.units * terms.limit.units) * reinstated.units * terms.days_from(date),
-    1_000_000_000_000 * terms.limit.units * terms.days_from(terms.first_day),
+    (terms.rate.units * terms.limit.units) * terms.priced(earlier, reinstated.units)
+      * terms.days_from(date),
+    1_000_000_000_000 * 100 * terms.limit.units * terms.days_from(terms.first_day),
   )
 }
 
@@ -94,7 +97,7 @@ proof fn nothing_adds_nothing(terms: Terms, losses: [(Text, Loss)], at: Int) {
 
   rest = losses.without(at)
 
-  prove price_of(terms, 0, losses[at].1.date) == 0
+  prove every earlier: Int { price_of(terms, earlier, 0, losses[at].1.date) == 0 }
   sum_same(
     rest,
     each => premium_after(terms, each.1, part_before(terms, losses, each)),

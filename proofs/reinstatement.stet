@@ -1,0 +1,89 @@
+// The lemmas about prices that reinstatement.stet's proofs use.
+
+part of reinstatement
+
+// Only the reinstatement that's in use and the next one can have a part of the amount.
+pub proof fn Terms.spans_two(self, earlier: Int, amount: Int) {
+  require @is_valid(), earlier >= 0, 0 <= amount <= @limit.units
+  require amount == 0 or earlier + amount <= @limit.units * @reinstatements
+
+  spec number = earlier / @limit.units
+  spec first = min(amount, @limit.units - earlier % @limit.units)
+
+  claim @priced(earlier, amount) == first * @price(number) + (amount - first) * @price(number + 1)
+  claim if amount > 0 { number < @reinstatements }
+  claim if amount > first { number + 1 < @reinstatements }
+
+  @spans_two_of(@reinstatements, earlier, amount, number, first)
+}
+
+// The same, for just the first `count` reinstatements.
+proof fn Terms.spans_two_of(self, count: Int, earlier: Int, amount: Int, number: Int, first: Int) {
+  require count >= 0, number >= 0, 0 <= amount <= @limit.units
+  require @limit.units * number <= earlier < @limit.units * (number + 1)
+  require first == min(amount, @limit.units * (number + 1) - earlier)
+  decreases count
+
+  claim range_list(0, count).sum(each => @part_in(each, earlier, amount) * @price(each))
+    == (if number < count { first * @price(number) } else { 0 })
+      + (if number + 1 < count { (amount - first) * @price(number + 1) } else { 0 })
+
+  if count > 0 {
+    last = count - 1
+    @spans_two_of(last, earlier, amount, number, first)
+    prove if last < number { @part_in(last, earlier, amount) == 0 }
+    prove if last == number { @part_in(last, earlier, amount) == first }
+    prove if last == number + 1 { @part_in(last, earlier, amount) == amount - first }
+    prove if last > number + 1 { @part_in(last, earlier, amount) == 0 }
+  }
+}
+
+pub proof fn Terms.at_most_full_price(self, earlier: Int, amount: Int) {
+  require @is_valid(), earlier >= 0, 0 <= amount <= @limit.units
+  require amount == 0 or earlier + amount <= @limit.units * @reinstatements
+
+  claim 0 <= @priced(earlier, amount) <= 100 * amount
+  claim if @prices.is_empty() { @priced(earlier, amount) == 100 * amount }
+
+  @spans_two(earlier, amount)
+}
+
+// With no prices, the two rules for a premium are the same.
+proof fn Terms.no_prices_is_full_price(
+  self,
+  earlier: Money,
+  premium: Money,
+  amount: Money,
+  date: Date,
+) {
+  require @is_valid(), @prices.is_empty(), @can_reinstate(earlier, amount)
+  require @is_premium(premium, amount, date)
+
+  claim @is_premium_after(earlier.units, premium, amount, date)
+
+  @at_most_full_price(earlier.units, amount.units)
+  rounding.common_factor_is_ignored(
+    premium.units,
+    (@rate.units * @limit.units) * amount.units * @days_from(date),
+    rate_scale * @limit.units * @days_from(@first_day),
+    100,
+  )
+}
+
+// A lower price for part of the period never costs more than the full price for all of it, even
+// after both are rounded.
+proof fn Terms.prices_stay_within_ceiling(
+  self,
+  premium: Money,
+  amount: Money,
+  for_whole_period: Int,
+  days_left: Int,
+  days: Int,
+) {
+  require 0 <= for_whole_period <= @rate.units * amount.units * 100, 1 <= days_left <= days
+  require is_half_even(premium.units, for_whole_period * days_left, rate_scale * 100 * days)
+
+  claim @is_within_ceiling(premium, amount)
+
+  prove for_whole_period * days_left <= @rate.units * amount.units * 100 * days
+}
