@@ -99,6 +99,11 @@ pub fn settle_one(edit layer: Layer, loss: Loss) -> Settlement {
     is_within_half(result.premium.units, rate * moved * (days - days_gone), 100 * days)
   }
 
+  // Nobody is billed for a loss that only draws on free reinstatements.
+  claim if succeeds and draws_only_on_free(terms, before, result.reinstated.units) {
+    result.premium == 0
+  }
+
   // What the rounded ceiling means for the unrounded one, the rate times the amount reinstated.
   claim if succeeds {
     charged = result.premium.units * 1_000_000_000_000
@@ -130,6 +135,7 @@ pub fn settle_one(edit layer: Layer, loss: Loss) -> Settlement {
     )
   }
 
+  proof free_adds_nothing(terms, before, amount)
   spec below = exact / 1_000_000_000_000
   prove rounding.is_half_even(below, exact, 1_000_000_000_000)
     or rounding.is_half_even(below + 1, exact, 1_000_000_000_000)
@@ -143,6 +149,29 @@ spec fn running_bill(terms: Terms, amount: Int) -> Int {
   if limit <= 0 or amount < 0 { return 0 }
   finished = min(amount / limit, terms.prices.size)
   limit * terms.prices[..finished].sum() + (amount % limit) * (terms.prices.get(finished) else 0)
+}
+
+// Whether each micro-cent of the amount belongs to a reinstatement whose price is 0.
+spec fn draws_only_on_free(terms: Terms, before: Int, amount: Int) -> Bool {
+  terms.limit > 0
+    and every at in before..before + amount { terms.prices.get(at / terms.limit.units) == 0 }
+}
+
+proof fn free_adds_nothing(terms: Terms, before: Int, amount: Int) {
+  require terms.is_valid(), before >= 0, 0 <= amount <= terms.limit.units
+  require amount == 0 or before + amount <= terms.limit.units * terms.reinstatements
+
+  claim if draws_only_on_free(terms, before, amount) { terms.priced(before, amount) == 0 }
+
+  terms.spans_two(before, amount)
+  limit = terms.limit.units
+  if amount > 0 and draws_only_on_free(terms, before, amount) {
+    prove terms.prices.get(before / limit) == 0
+    if before % limit + amount > limit {
+      prove (before + amount - 1) / limit == before / limit + 1
+      prove terms.prices.get((before + amount - 1) / limit) == 0
+    }
+  }
 }
 
 proof fn bill_moves(terms: Terms, before: Int, amount: Int) {
@@ -199,6 +228,54 @@ proof fn limit_cancels(
 // trillionths.
 claim Money.units(1_000_000) == 0.01
 claim Rate.units(1_000_000_000_000) == 1
+
+// Two layers whose terms differ only in their prices accept the same losses, and give the same
+// settlements apart from the premiums.
+pub fn prices_change_only_premiums(terms: Terms, other: Terms, losses: [Loss]) -> Bool {
+  proved require terms.is_valid(), other.is_valid(), differ_only_in_prices(terms, other)
+
+  claim succeeds and result
+
+  var ours = Layer.new(terms), theirs = Layer.new(other)
+  for loss in losses {
+    invariant ours.terms == terms and theirs.terms == other and ours.recovered == theirs.recovered
+
+    if settle_without_premium(edit ours, loss) != settle_without_premium(edit theirs, loss) {
+      return false
+    }
+  }
+
+  ours.cover_left() == theirs.cover_left() and ours.original_premium() == theirs.original_premium()
+}
+
+fn settle_without_premium(edit layer: Layer, loss: Loss) -> Settlement? {
+  paid = layer.settle(loss) catch _ { return none }
+  Settlement { ..paid, premium: 0 }
+}
+
+spec fn differ_only_in_prices(a: Terms, b: Terms) -> Bool { a == Terms { ..b, prices: a.prices } }
+
+// The same goes for two accounts that have the same losses.
+pub proof fn prices_change_only_an_accounts_premiums(a: Account, b: Account) {
+  require differ_only_in_prices(a.terms, b.terms)
+  require account.has_same_losses(a.statement.lines, b.statement.lines)
+
+  claim every at, line in a.statement.lines {
+    b.statement.lines[at] == Line { ..line, premium: b.statement.lines[at].premium }
+  }
+
+  same_cover(a.terms, b.terms, a.statement.lines, b.statement.lines, a.statement.lines.size)
+}
+
+proof fn same_cover(terms: Terms, other: Terms, a: [Line], b: [Line], count: Int) {
+  require differ_only_in_prices(terms, other), account.has_same_losses(a, b), 0 <= count <= a.size
+  require account.is_settled(terms, a), account.is_settled(other, b)
+  decreases count
+
+  claim every at in 0..count { b[at] == Line { ..a[at], premium: b[at].premium } }
+
+  if count > 0 { same_cover(terms, other, a, b, count - 1) }
+}
 
 // Two accounts with the same terms and losses have the same statement, however they came by them.
 pub proof fn history_is_ignored(a: Account, b: Account) {

@@ -44,3 +44,8 @@ test "a run of entries hands out every adjustment, and goes on after a refusal" 
   expect book.statement.total_premium == 73_000
   expect agrees_with_a_layer(book)
 }
+
+test "a run's settlements differ only in their premiums, whatever the prices" {
+  losses = [loss("2027-06-01", 4_000_000), loss("2028-01-01", 1), loss("2027-01-01", 9_000_000)]
+  expect prices_change_only_premiums(terms, Terms { ..terms, prices: [each(0, 50, 100)] }, losses)
+}
