@@ -186,6 +186,11 @@ pub fn Account.withdraw(edit self, reference: Str) -> List<Adjustment> fails Ent
     @statement.lines[at].premium,
     @statement.lines[at].date,
   )
+
+  // Its line adds nothing to the totals, and leaves the cover as it found it.
+  prove @statement.lines[at].recovery == 0
+    and @statement.lines[at].reinstated == 0
+    and @statement.lines[at].cover_left.units == cover_before(@terms, @statement.lines, at)
   @statement.lines.remove(at)
   adjustments
 }

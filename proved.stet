@@ -163,15 +163,10 @@ proof fn free_adds_nothing(terms: Terms, before: Int, amount: Int) {
 
   claim if draws_only_on_free(terms, before, amount) { terms.priced(before, amount) == 0 }
 
+  // Only the reinstatements of the first micro-cent and the last have a part of the amount.
   terms.spans_two(before, amount)
   limit = terms.limit.units
-  if amount > 0 and draws_only_on_free(terms, before, amount) {
-    prove terms.prices.get(before / limit) == 0
-    if before % limit + amount > limit {
-      prove (before + amount - 1) / limit == before / limit + 1
-      prove terms.prices.get((before + amount - 1) / limit) == 0
-    }
-  }
+  if before % limit + amount > limit { prove (before + amount - 1) / limit == before / limit + 1 }
 }
 
 proof fn bill_moves(terms: Terms, before: Int, amount: Int) {
@@ -184,15 +179,9 @@ proof fn bill_moves(terms: Terms, before: Int, amount: Int) {
   terms.spans_two(before, amount)
   limit = terms.limit.units
   number = before / limit
-  if amount > 0 {
-    if before % limit + amount < limit {
-      prove (before + amount) / limit == number
-      prove (before + amount) % limit == before % limit + amount
-    } else {
-      prove (before + amount) / limit == number + 1
-      prove (before + amount) % limit == before % limit + amount - limit
-      prove terms.prices[..number + 1].sum() == terms.prices[..number].sum() + terms.prices[number]
-    }
+  if before % limit + amount >= limit {
+    prove (before + amount) / limit == number + 1
+    prove (before + amount) % limit == before % limit + amount - limit
   }
 }
 

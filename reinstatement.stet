@@ -279,9 +279,7 @@ fn Terms.premium_at_prices(self, amount: Money, from: Date, earlier: Money) -> M
   for_whole_period = @at_prices(amount, earlier)
   denominator = u128.mul_wide(rate_scale * full_price, u64(days))
   proof @at_most_full_price(earlier.units, amount.units)
-  prove for_whole_period.value() <= @rate.units * amount.units * 100
   prove for_whole_period.value() <= Int.max_value() * rate_scale * 100
-  prove for_whole_period.value() * days_left <= Int.max_value() * rate_scale * 100 * days
   premium = scale_half_even(for_whole_period, u32(days_left), denominator)
   proof rounding.common_factor_is_ignored(
     premium,

@@ -43,8 +43,6 @@ pub fn scale_half_even(amount: U128, factor: u32, denominator: U128) -> Int {
   spec scaled = 2 * pairs.value() * factor + rounded_rest
   prove is_half_even(scaled, amount.value() * factor, denominator.value())
   prove scaled <= Int.max_value()
-  prove pairs.value() <= pairs.value() * factor
-  prove pairs.value() == pairs.low
   2 * Int(pairs.low) * factor + rounded_rest
 }
 

@@ -29,8 +29,6 @@ pub proof fn one_price(terms: Terms, earlier: Int, premium: Money, reinstated: M
 
   claim premium.units == price_of(terms, earlier, reinstated.units, date)
 
-  prove terms.priced(earlier, reinstated.units) >= 0
-
   one_rounding(
     premium.units,
     (terms.rate.units * terms.limit.units) * terms.priced(earlier, reinstated.units)

@@ -31,14 +31,20 @@ proof fn Terms.spans_two_of(self, count: Int, earlier: Int, amount: Int, number:
   if count > 0 {
     last = count - 1
     @spans_two_of(last, earlier, amount, number, first)
+
+    // The amount starts after the earlier reinstatements.
     prove if last < number { @part_in(last, earlier, amount) == 0 }
+
+    // It goes to the one in use, and what's over goes to the next.
     prove if last == number { @part_in(last, earlier, amount) == first }
     prove if last == number + 1 { @part_in(last, earlier, amount) == amount - first }
+
+    // It's at most a limit, so it can't reach any further.
     prove if last > number + 1 { @part_in(last, earlier, amount) == 0 }
   }
 }
 
-pub proof fn Terms.at_most_full_price(self, earlier: Int, amount: Int) {
+proof fn Terms.at_most_full_price(self, earlier: Int, amount: Int) {
   require @is_valid(), earlier >= 0, 0 <= amount <= @limit.units
   require amount == 0 or earlier + amount <= @limit.units * @reinstatements
 
@@ -62,12 +68,6 @@ proof fn Terms.no_prices_is_full_price(
   claim @is_premium_after(earlier.units, premium, amount, date)
 
   @at_most_full_price(earlier.units, amount.units)
-  rounding.common_factor_is_ignored(
-    premium.units,
-    (@rate.units * @limit.units) * amount.units * @days_from(date),
-    rate_scale * @limit.units * @days_from(@first_day),
-    100,
-  )
 }
 
 // A lower price for part of the period never costs more than the full price for all of it, even
@@ -84,6 +84,4 @@ proof fn Terms.prices_stay_within_ceiling(
   require is_half_even(premium.units, for_whole_period * days_left, rate_scale * 100 * days)
 
   claim @is_within_ceiling(premium, amount)
-
-  prove for_whole_period * days_left <= @rate.units * amount.units * 100 * days
 }
