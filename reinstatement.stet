@@ -6,7 +6,7 @@ must be proved
 must not panic
 must terminate
 
-part proofs/reinstatement
+part terms_formats, proofs/reinstatement
 
 import time { Date }
 import u128 { U128 }

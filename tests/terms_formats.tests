@@ -1,0 +1,43 @@
+// What a program sees when it prints or saves its terms.
+import bytes { Bytes }
+import codec
+import json { Json }
+import reinstatement { Terms }
+import time { Date }
+
+data Treaty { terms: Terms }
+Treaty is Json, Bytes
+
+const day = Date { year: 2027, month: 1, day: 1 }
+
+const plain = Terms {
+  retention: 1,
+  limit: 5,
+  reinstatements: 1,
+  rate: 0.125,
+  first_day: day,
+  last_day: day,
+}
+
+test "terms print their prices only if they have some" {
+  fields = "retention: 1.00000000, limit: 5.00000000, reinstatements: 1, rate: 0.125000000000, "
+    + "first_day: 2027-01-01, last_day: 2027-01-01"
+  expect "{plain}" == "Terms \{ {fields} }"
+  expect "{Terms { ..plain, prices: [50] }}" == "Terms \{ {fields}, prices: [50] }"
+}
+
+test "terms that were saved before there were prices still open" {
+  as_json = `{"terms":{"retention":1.00000000,"limit":5.00000000,"reinstatements":1,`
+    + `"rate":0.125000000000,"first_day":"2027-01-01","last_day":"2027-01-01"}}`
+  as_bytes = codec.from_hex(
+    "8156d286e432953e97559265866deeeb1c00a2941a1d1953511b00e1f505011953511b0065cd1d"
+  ) else panic("that's hex")
+  expect json.try_decode<Treaty>(as_json) == Treaty { terms: plain }
+  expect bytes.try_decode<Treaty>(as_bytes) == Treaty { terms: plain }
+}
+
+test "any terms read back as they were saved" (terms: Terms) {
+  treaty = Treaty { terms }
+  expect json.try_decode<Treaty>(json.encode(treaty)) == treaty
+  expect bytes.try_decode<Treaty>(bytes.encode(treaty)) == treaty
+}
