@@ -49,6 +49,8 @@ On prices:
 - The original premium ignores prices, so it has to fit in `Money` even if every reinstatement is free.
 - An account's total premium is tested for size at its prices, so lower prices can let in an entry
   that full ones would refuse.
+- Terms print their prices only if they have some. Saved terms always list them, and those that were
+  saved without the list open with no prices.
 
 These fill gaps:
 - If terms, a loss or an entry have several faults, the refusal names just one of them.
