@@ -52,8 +52,8 @@ These aren't bugs, but I tried each, and each could hurt a user.
   having no prices, so a full loss on January 1 costs 625,000 and not 0. `json.decode_strict` refuses
   it. Should README.md tell users to read terms that way?
 - **A copy has its own cover.** If `book.layer()` returns those terms' layer, three calls of
-  `book.layer().settle(loss)` recover 15,000,000 from a cover of 10,000,000, and the compiler gives no
-  warning. README.md warns of it, and NOTES.md allows copies.
+  `book.layer().settle(loss)` recover 15,000,000 from a cover of 10,000,000. In a loop, `stet check`
+  only warns that the copy may be slow. README.md describes the trap, and NOTES.md allows copies.
 - **A stray space pays a loss twice.** An account takes "A" and "A " as two losses, as NOTES.md says.
 - **A price above 100 is refused,** so a treaty at 125% can't be entered. That's NOTES.md's open
   question.
