@@ -2,7 +2,8 @@
 // 1976ffe wrote terms through a stand-in.
 import bytes { Bytes }
 import codec
-import reinstatement { Layer, Loss, Money, Terms }
+import json { Json }
+import reinstatement { Layer, Loss, Money, Rate, Terms }
 import time { Date }
 
 data Book<Treaties> { treaties: Treaties }
@@ -66,4 +67,120 @@ test "a book that was saved through the stand-in keeps its prices" {
   var layer = Layer.new(book.treaties[1])
   expect layer.premium_on_first(month: 3, amount: 4_000_000) == 0
   expect layer.premium_on_first(month: 4, amount: 5_000_000) == 94_178.08219178
+}
+
+// Terms as 53b4feb declared them.
+data Unpriced {
+  retention: Money,
+  limit: Money,
+  reinstatements: Int,
+  rate: Rate,
+  first_day: Date,
+  last_day: Date,
+}
+
+fn Unpriced.of(terms: Terms) -> Unpriced {
+  Terms { retention, limit, reinstatements, rate, first_day, last_day, .. } = terms
+  Unpriced { retention, limit, reinstatements, rate, first_day, last_day }
+}
+
+// Terms as 1976ffe wrote them, which was as a record of these fields.
+data StoodIn { terms: Terms }
+
+data Fields {
+  retention: Money,
+  limit: Money,
+  reinstatements: Int,
+  rate: Rate,
+  first_day: Date,
+  last_day: Date,
+  prices: List<Int>,
+}
+
+StoodIn is StandIn {
+  fn stand_in(self) -> Fields {
+    Terms { retention, limit, reinstatements, rate, first_day, last_day, prices } = @terms
+    Fields { retention, limit, reinstatements, rate, first_day, last_day, prices }
+  }
+
+  fn from_stand_in(take _fields: Fields) -> StoodIn? { panic("it's only written") }
+}
+
+test "those two are written as their versions wrote them" {
+  unpriced = Book { treaties: [usual, twice].map(Unpriced.of) }
+  stood_in = Book { treaties: [usual, priced].map(terms => StoodIn { terms }) }
+  expect bytes.encode(unpriced) == book_of(list_before_prices)
+  expect bytes.encode(stood_in) == book_of(list_of_stand_ins)
+}
+
+type Status<T> = lapsed | in_force(T)
+
+// Each thing that a program might keep its terms in.
+data Holders<T: Key + Copy + Owned> {
+  field: T,
+  optional: T?,
+  tuple: (Int, T),
+  array: [T; 2],
+  list: List<T>,
+  queue: Deque<T>,
+  set: Set<T>,
+  map: Map<T, List<T>>,
+  lists: List<List<T>>,
+  optionals: List<T?>,
+  cases: List<Status<T>>,
+  records: List<Book<T>>,
+  boxes: List<Box<T>>,
+  frozens: List<Frozen<T>>,
+}
+
+Holders<T: Json> is Json
+Holders<T: Bytes<For>> is Bytes
+
+fn hold<T: Key + Copy + Owned>(
+  all: List<Terms>,
+  one: Terms,
+  as_kept: fn(Terms) -> T,
+) -> Holders<T> {
+  list = all.map(as_kept)
+  field = as_kept(one)
+  var queue = Deque<T>()
+  for each in list { queue.push_back(each) }
+
+  Holders {
+    field,
+    optional: list.first(),
+    tuple: (1, field),
+    array: [field, list.last() else field],
+    list,
+    queue,
+    set: Set.of(list),
+    map: Map.of(list, each => (each, list)),
+    lists: [list, [], [field]],
+    optionals: list.map(each => some(each)),
+    cases: list.map(each => Status.in_force(each)),
+    records: list.map(each => Book { treaties: each }),
+    boxes: list.map(each => Box.of(each)),
+    frozens: list.map(each => Frozen.of(each)),
+  }
+}
+
+test "terms from before prices open with none, whatever held them" (all: List<Terms>, one: Terms) {
+  saved = hold(all, one, Unpriced.of)
+  expected = hold(all, one, terms => Terms { ..terms, prices: [] })
+  expect bytes.try_decode<Holders<Terms>>(bytes.encode(saved)) == expected
+  expect json.decode_strict<Holders<Terms>>(json.encode(saved)) == expected
+}
+
+test "terms from the stand-in open the same, whatever held them" (all: List<Terms>, one: Terms) {
+  saved = hold(all, one, terms => StoodIn { terms })
+  expected = hold(all, one, terms => terms)
+  expect bytes.try_decode<Holders<Terms>>(bytes.encode(saved)) == expected
+  expect json.decode_strict<Holders<Terms>>(json.encode(saved)) == expected
+  expect json.encode(expected) == json.encode(saved)
+}
+
+test "terms read back with their prices, whatever holds them" (all: List<Terms>, one: Terms) {
+  saved = hold(all, one, terms => terms)
+  expect bytes.try_decode<Holders<Terms>>(bytes.encode(saved)) == saved
+  expect json.decode_strict<Holders<Terms>>(json.encode(saved)) == saved
 }
