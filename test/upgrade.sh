@@ -39,37 +39,51 @@ save_and_upgrade() {
 import acme/reinstatement { Terms }
 import bytes { Bytes }
 import codec
+import json { Json }
 import time { Date }
 
 data Treaty { $2 }
 Treaty is Bytes
+Treaty is Json { is_saved = true }
 
 const day = Date { year: 2027, month: 1, day: 1 }
 const usual = Terms { retention: 1, limit: 5, reinstatements: 1, rate: 0.125, first_day: day, last_day: day }
 
-// Prints the treaty's bytes, or fails unless the ones that it's given open as that treaty.
+// Prints the treaty in both formats, or fails unless those that it's given open as that treaty.
 fn main() -> u8 {
   treaty = Treaty { $3 }
-  [hex] = Env.args() else {
-    Console.print(codec.hex(bytes.encode(treaty)))
+  [hex, text] = Env.args() else {
+    Console.print("{codec.hex(bytes.encode(treaty))} {json.encode(treaty)}")
     return 0
   }
 
-  saved = codec.from_hex("{hex}") else panic("not hex")
-  if bytes.try_decode<Treaty>(saved) == treaty { 0 } else { 1 }
+  from_bytes = bytes.try_decode<Treaty>(codec.from_hex("{hex}") else panic("not hex"))
+  from_json = json.try_decode<Treaty>("{text}")
+  if from_bytes == treaty and from_json == treaty { 0 } else { 1 }
 }
 END
   stet add "$work/$1" acme/reinstatement
   stet accept
   stet build --dev -o tmp/main
-  tmp/main > treaty.hex
+  tmp/main > treaty.txt
   stet add "$package" acme/reinstatement
 }
 
 builds_and_opens() {
   stet build --dev -o tmp/main
-  tmp/main "$(cat treaty.hex)"
+  read -r hex text < treaty.txt
+  tmp/main "$hex" "$text"
 }
+
+holders='field: Terms, optional: Terms?, tuple: (Int, Terms), array: [Terms; 2], list: List<Terms>,
+    queue: Deque<Terms>, set: Set<Terms>, map: Map<Terms, Terms>, lists: List<List<Terms>>,
+    frozens: List<Frozen<Terms>>, text: json.AsText<Terms>'
+held='field: usual, optional: usual, tuple: (1, usual), array: [usual, usual], list: [usual, usual],
+    queue: Deque.of([usual]), set: Set.of([usual]), map: Map.of_pairs([(usual, usual)]),
+    lists: [[usual], []], frozens: [Frozen.of(usual)], text: json.AsText(usual)'
+
+save_and_upgrade before_prices "$holders" "$held"
+builds_and_opens
 
 save_and_upgrade before_prices 'terms: Terms' 'terms: usual'
 builds_and_opens
