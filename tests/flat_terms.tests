@@ -1,0 +1,35 @@
+// Terms whose fields are written beside a program's own, in one JSON object.
+import format
+import json { Json }
+import reinstatement { Layer, Loss, Money, Terms }
+import time { Date }
+
+data Treaty is Json { name: Text, terms: format.Flat<Terms> }
+
+const usual = Terms {
+  retention: 1_000_000,
+  limit: 5_000_000,
+  reinstatements: 1,
+  rate: 0.125,
+  first_day: Date { year: 2027, month: 1, day: 1 },
+  last_day: Date { year: 2027, month: 12, day: 31 },
+}
+
+const members = `"name":"X","retention":1000000,"limit":5000000,"reinstatements":1,"rate":0.125,`
+  + `"first_day":"2027-01-01","last_day":"2027-12-31"`
+
+fn Treaty.premium_in_april(self) -> Money {
+  var layer = Layer.new(@terms.value)
+  layer.settle(Loss { date: Date { year: 2027, month: 4, day: 1 }, amount: 4_000_000 }).premium
+}
+
+test "a name and six terms are read side by side" {
+  treaty = json.decode<Treaty>("\{{members}}")
+  expect treaty == Treaty { name: "X", terms: format.Flat(usual) }
+  expect treaty.premium_in_april() == 282_534.24657534
+}
+
+test "prices are read beside them" {
+  treaty = json.decode<Treaty>("\{{members},\"prices\":[75]}")
+  expect treaty.premium_in_april() == 211_900.68493151
+}
