@@ -33,3 +33,22 @@ test "prices are read beside them" {
   treaty = json.decode<Treaty>("\{{members},\"prices\":[75]}")
   expect treaty.premium_in_april() == 211_900.68493151
 }
+
+// A case with a tag shares its object too.
+type Cover = none_bought | excess_of_loss(Terms)
+Cover is Json { tag = :member("kind") }
+
+data Nested is Json { terms: Terms }
+
+test "any terms share an object by the members that they have alone" (terms: Terms) {
+  nested = json.encode(Nested { terms })
+  own = nested.trim_prefix(`{"terms":{`).trim_suffix("}}")
+  flat = "\{\"name\":\"X\",{own}}"
+  tagged = "\{\"kind\":\"excess_of_loss\",{own}}"
+
+  treaty = Treaty { name: "X", terms: format.Flat(terms) }
+  expect json.encode(treaty) == flat
+  expect json.decode_strict<Treaty>(flat) == treaty
+  expect json.encode(Cover.excess_of_loss(terms)) == tagged
+  expect json.decode_strict<Cover>(tagged) == :excess_of_loss(terms)
+}
