@@ -8,6 +8,7 @@ must terminate
 
 part terms_formats, proofs/reinstatement
 
+import format
 import time { Date }
 import u128 { U128 }
 import ./account

@@ -14,25 +14,8 @@ Terms is Shown {
   }
 }
 
-// Every format writes Terms as these same fields. It has to be public for other packages to do so.
-pub data SavedTerms {
-  retention: Money,
-  limit: Money,
-  reinstatements: Int,
-  rate: Rate,
-  first_day: Date,
-  last_day: Date,
-  prices: List<Int> = [],
-}
-
-pub Terms is StandIn {
-  fn stand_in(self) -> SavedTerms {
-    Terms { retention, limit, reinstatements, rate, first_day, last_day, prices } = self
-    SavedTerms { retention, limit, reinstatements, rate, first_day, last_day, prices }
-  }
-
-  fn from_stand_in(take saved: SavedTerms) -> Terms? {
-    SavedTerms { retention, limit, reinstatements, rate, first_day, last_day, prices } = saved
-    Terms { retention, limit, reinstatements, rate, first_day, last_day, prices }
-  }
-}
+// Every format writes Terms as the record that it is. Programs' saved data and recorded types rely
+// on that: a StandIn would be laid out differently in a list, and couldn't be flattened. Nor may a
+// format skip `prices`, since such terms would be charged in full. So CSV, which has no lists,
+// refuses Terms.
+pub Terms is format.Coded
