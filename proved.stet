@@ -2,6 +2,8 @@
 
 must be proved
 
+import bytes
+import json
 import ./account { Account, Adjustment, Figure, Line }
 import ./reinstatement { Layer, Loss, Money, Rate, Settlement, Terms }
 import ./rounding
@@ -430,3 +432,9 @@ proof fn reinstated_so_far(terms: Terms, lines: [Line], count: Int) {
 
   if count > 0 { reinstated_so_far(terms, lines, count - 1) }
 }
+
+// Terms that are saved and read back are the same terms, so they never lose their prices.
+claim every terms: Terms { bytes.try_decode<Terms>(bytes.encode(terms)) == terms }
+claim every terms: Terms { json.try_decode<Terms>(json.encode(terms)) == terms }
+claim every book: List<Terms> { bytes.try_decode<List<Terms>>(bytes.encode(book)) == book }
+claim every book: List<Terms> { json.try_decode<List<Terms>>(json.encode(book)) == book }
