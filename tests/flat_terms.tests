@@ -34,6 +34,13 @@ test "prices are read beside them" {
   expect treaty.premium_in_april() == 211_900.68493151
 }
 
+test "a strict reading refuses misspelled prices beside them" {
+  expect json.decode_strict<Treaty>("\{{members},\"price\":[0]}") fails json.Error {
+    path: "price",
+    ..,
+  }
+}
+
 // A case with a tag shares its object too.
 type Cover = none_bought | excess_of_loss(Terms)
 Cover is Json { tag = :member("kind") }
