@@ -1,6 +1,7 @@
 #!/bin/sh
 # A program records its saved types and saves some terms with an earlier version of the package, and
-# then takes this one. It has to build with no edit, and open what it saved.
+# then takes this one. It has to build with no edit, and open what it saved. Only one that recorded
+# SavedTerms may have to confirm anything, and that's by the command in README.md.
 set -eu
 
 package=$PWD
@@ -8,23 +9,41 @@ work=$(mktemp -d)
 trap 'rm -rf "$work"' EXIT
 
 # Stet records only the types that a program saves, so those are all that an earlier version needs.
-mkdir "$work/before_prices"
-cp package.stet "$work/before_prices"
-cat > "$work/before_prices/reinstatement.stet" <<'END'
-pub module
+types='pub module
 
 import time { Date }
 
 pub type Money = Decimal(8)
-pub type Rate = Decimal(12)
+pub type Rate = Decimal(12)'
+six='retention: Money, limit: Money, reinstatements: Int, rate: Rate, first_day: Date, last_day: Date'
+seven='retention, limit, reinstatements, rate, first_day, last_day, prices'
 
-pub data Terms {
-  retention: Money,
-  limit: Money,
-  reinstatements: Int,
-  rate: Rate,
-  first_day: Date,
-  last_day: Date,
+mkdir "$work/before_prices" "$work/with_stand_in"
+cp package.stet "$work/before_prices"
+cp package.stet "$work/with_stand_in"
+
+# As at 53b4feb.
+cat > "$work/before_prices/reinstatement.stet" <<END
+$types
+pub data Terms { $six }
+END
+
+# As at 1976ffe.
+cat > "$work/with_stand_in/reinstatement.stet" <<END
+$types
+pub data Terms { $six, prices: List<Int> = [] }
+pub data SavedTerms { $six, prices: List<Int> = [] }
+
+pub Terms is StandIn {
+  fn stand_in(self) -> SavedTerms {
+    Terms { $seven } = self
+    SavedTerms { $seven }
+  }
+
+  fn from_stand_in(take saved: SavedTerms) -> Terms? {
+    SavedTerms { $seven } = saved
+    Terms { $seven }
+  }
 }
 END
 
@@ -89,4 +108,10 @@ save_and_upgrade before_prices 'terms: Terms' 'terms: usual'
 builds_and_opens
 
 save_and_upgrade before_prices 'terms: List<Terms>' 'terms: [usual, usual]'
+builds_and_opens
+
+save_and_upgrade with_stand_in "$holders, priced: List<Terms>" \
+  "$held, priced: [usual, Terms { ..usual, prices: [0] }]"
+module=from_deps/acme_reinstatement/reinstatement
+stet accept src/main.stet src/main.Treaty:same $module.SavedTerms=$module.Terms
 builds_and_opens
