@@ -26,6 +26,15 @@ test "terms print their prices only if they have some" {
   expect "{Terms { ..plain, prices: [50] }}" == "Terms \{ {fields}, prices: [50] }"
 }
 
+test "the usual terms print as they did before there were prices" {
+  last_day = Date { year: 2027, month: 12, day: 31 }
+  usual = Terms { ..plain, retention: 1_000_000, limit: 5_000_000, last_day }
+  fields = "retention: 1000000.00000000, limit: 5000000.00000000, reinstatements: 1, "
+    + "rate: 0.125000000000, first_day: 2027-01-01, last_day: 2027-12-31"
+  expect "{usual}" == "Terms \{ {fields} }"
+  expect "{Terms { ..usual, prices: [75] }}" == "Terms \{ {fields}, prices: [75] }"
+}
+
 test "terms that were saved before there were prices still open" {
   as_json = `{"terms":{"retention":1.00000000,"limit":5.00000000,"reinstatements":1,`
     + `"rate":0.125000000000,"first_day":"2027-01-01","last_day":"2027-01-01"}}`
