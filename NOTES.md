@@ -1,9 +1,7 @@
 # Notes
 
 ## Open questions
-1. Should a price above 100 be allowed? Some treaties charge 125% or 150% for a reinstatement, and the
-   ticket names no top price. But such a premium can pass the ceiling that SPEC.md sets (rule 5), so
-   terms with one are refused, with their own reason. Allowing them means changing that rule.
+None.
 
 ## Rules that must always hold
 1. A loss recovers its part above the retention, up to the limit, and never more than the cover that's
@@ -28,17 +26,26 @@
 11. Prices change only premiums, and never a recovery, an amount reinstated or the cover left.
 12. Cover that's reinstated free costs nothing.
 13. Terms with no prices charge every reinstatement in full.
+14. Terms that any version of the package saved open as the same terms, whatever they were kept in.
+15. Terms that this package saves and reads back never lose their prices. A format that can't hold
+    them refuses the terms.
+16. A program from before there were prices builds unchanged and gives the same answers, unless
+    README.md names it as an exception.
 
 ## Other rules
-The owner decided these six:
+The owner decided these:
 - Rounding wins over the unrounded ceiling. Reinstating 3 micro-cents at 50% on the first day costs
   exactly 1.5, which is also that ceiling, and 2 is charged.
 - The rate is a rate on line, and may be above 100%.
 - Both end days of the period count, and so does the day of the loss.
 - A plain layer settles losses in the order given. In an account, a loss "arrives" at its place in the
   account's order: by date, and then by reference, character by character in Unicode order.
-- Layers can be copied, and so can accounts, to try out a loss.
+- Layers can be copied, and so can accounts, to try out a loss. A copy has its own cover.
 - Only an account has references and refuses repeats.
+- References aren't trimmed or normalized, so "A", "a" and "A " are three losses, and " " isn't empty.
+- A price above 100 is refused, since the ceiling on a premium must hold (rule 5).
+- An account's total premium is tested for size at its prices, so lower prices can let in an entry
+  that full ones would refuse.
 
 On prices:
 - The terms list no prices, or one for each reinstatement, in order. Each is a whole percentage of the
@@ -47,14 +54,11 @@ On prices:
 - A loss that spans two reinstatements pays for each part at its own price. The parts are added up
   exactly, and then rounded once.
 - The original premium ignores prices, so it has to fit in `Money` even if every reinstatement is free.
-- An account's total premium is tested for size at its prices, so lower prices can let in an entry
-  that full ones would refuse.
 - Terms print their prices only if they have some. Saved terms always list them, and those that were
   saved without the list open with no prices.
 
 These fill gaps:
 - If terms, a loss or an entry have several faults, the refusal names just one of them.
-- References aren't trimmed or normalized, so "A", "a" and "A " are three losses, and " " isn't empty.
 - Revising or withdrawing the empty reference is refused because it isn't on the account.
 - A withdrawal, like any entry, is refused if it would make the total premium too large. It can raise
   the total by micro-cents, when the reinstatement passes to losses whose premiums round up.
