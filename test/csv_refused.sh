@@ -20,9 +20,19 @@ import time { Date }
 data Treaty is csv.Csv { terms: format.Flat<Terms> }
 
 const day = Date { year: 2027, month: 1, day: 1 }
-const free = Terms { retention: 1, limit: 5, reinstatements: 1, prices: [0], rate: 0.125, first_day: day, last_day: day }
+const free = Terms {
+  retention: 1,
+  limit: 5,
+  reinstatements: 1,
+  prices: [0],
+  rate: 0.125,
+  first_day: day,
+  last_day: day,
+}
 
-fn main() { $1 }
+fn main() {
+  $1
+}
 END
   if stet check > check.txt 2>&1; then
     echo "This compiled: $1"
@@ -34,4 +44,5 @@ END
 }
 
 is_refused "_ = csv.decode<Treaty>(\"\", ',')"
-is_refused "var out = csv.Writer.for_programs(','); out.write_record(Treaty { terms: format.Flat(free) })"
+is_refused "var out = csv.Writer.for_programs(',')
+  out.write_record(Treaty { terms: format.Flat(free) })"

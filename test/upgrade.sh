@@ -66,7 +66,14 @@ Treaty is Bytes
 Treaty is Json { is_saved = true }
 
 const day = Date { year: 2027, month: 1, day: 1 }
-const usual = Terms { retention: 1, limit: 5, reinstatements: 1, rate: 0.125, first_day: day, last_day: day }
+const usual = Terms {
+  retention: 1,
+  limit: 5,
+  reinstatements: 1,
+  rate: 0.125,
+  first_day: day,
+  last_day: day,
+}
 
 // Prints the treaty in both formats, or fails unless those that it's given open as that treaty.
 fn main() -> u8 {
