@@ -1,18 +1,4 @@
-import time { Date }
-
-// The terms of the ticket's cases.
-const usual = Terms {
-  retention: 1_000_000,
-  limit: 5_000_000,
-  reinstatements: 1,
-  rate: 0.125,
-  first_day: Date { year: 2027, month: 1, day: 1 },
-  last_day: Date { year: 2027, month: 12, day: 31 },
-}
-
-fn day(text: Str) -> Date { Date.read(text) else panic("not a date") }
-
-fn loss(date: Str, amount: Money) -> Loss { Loss { date: day(date), amount } }
+import ./tests/helpers { day, loss, usual }
 
 fn change(reference: Str, recovery: Money, reinstated: Money, premium: Money) -> Adjustment {
   Adjustment { reference, recovery, reinstated, premium }

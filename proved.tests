@@ -1,20 +1,7 @@
-import time { Date }
-
-const terms = Terms {
-  retention: 1_000_000,
-  limit: 5_000_000,
-  reinstatements: 1,
-  rate: 0.073,
-  first_day: Date { year: 2027, month: 1, day: 1 },
-  last_day: Date { year: 2027, month: 12, day: 31 },
-}
-
-fn loss(date: Str, amount: Money) -> Loss {
-  Loss { date: Date.read(date) else panic("not a date"), amount }
-}
+import ./tests/helpers { loss, thousand_a_day }
 
 test "a run settles every accepted loss in the order given, and goes on after a refusal" {
-  settlements = settle_all(terms, [
+  settlements = settle_all(thousand_a_day, [
     loss("2028-01-01", 9_000_000),
     loss("2027-12-31", 5_000_000),
     loss("2027-06-01", -1),
@@ -28,10 +15,10 @@ test "a run settles every accepted loss in the order given, and goes on after a 
   expect settlements.map(each => each.premium) == [800, 0, 73_000, 0, 0]
 }
 
-test "a run with no losses settles nothing" { expect settle_all(terms, []).is_empty() }
+test "a run with no losses settles nothing" { expect settle_all(thousand_a_day, []).is_empty() }
 
 test "a run of entries hands out every adjustment, and goes on after a refusal" {
-  (book, adjustments) = enter_all(terms, [
+  (book, adjustments) = enter_all(thousand_a_day, [
     :report("B", loss("2027-12-31", 6_000_000)),
     :withdraw("A"),
     :report("A", loss("2027-01-01", 6_000_000)),
@@ -47,5 +34,6 @@ test "a run of entries hands out every adjustment, and goes on after a refusal" 
 
 test "a run's settlements differ only in their premiums, whatever the prices" {
   losses = [loss("2027-06-01", 4_000_000), loss("2028-01-01", 1), loss("2027-01-01", 9_000_000)]
-  expect prices_change_only_premiums(terms, Terms { ..terms, prices: [each(0, 50, 100)] }, losses)
+  priced = Terms { ..thousand_a_day, prices: [each(0, 50, 100)] }
+  expect prices_change_only_premiums(thousand_a_day, priced, losses)
 }

@@ -1,18 +1,4 @@
-import time { Date }
-
-// $5 million in excess of $1 million, with one reinstatement, at an original premium of $365,000.
-const usual = Terms {
-  retention: 1_000_000,
-  limit: 5_000_000,
-  reinstatements: 1,
-  rate: 0.073,
-  first_day: Date { year: 2027, month: 1, day: 1 },
-  last_day: Date { year: 2027, month: 12, day: 31 },
-}
-
-const most_money = Money.units(Int.max_value())
-
-fn day(text: Str) -> Date { Date.read(text) else panic("not a date") }
+import ./tests/helpers { day, loss, most_money, thousand_a_day, usual }
 
 test "a new layer has its limit and every reinstatement left" {
   layer = Layer.new(Terms { ..usual, reinstatements: 2 })
@@ -51,8 +37,6 @@ test "a rate is read exactly or not at all" {
   expect Rate.read(each("0.0000000000001", "12.5%")) is none
 }
 
-fn loss(date: Str, amount: Money) -> Loss { Loss { date: day(date), amount } }
-
 fn first_recovery(amount: Money) -> Money {
   var layer = Layer.new(usual)
   layer.settle(loss("2027-06-01", amount)).recovery
@@ -68,7 +52,7 @@ test first_recovery {
 }
 
 test "losses use up the reinstatement, and then the cover" {
-  var layer = Layer.new(usual)
+  var layer = Layer.new(thousand_a_day)
   settlements = [0, 1, 2, 3].map(_ => layer.settle(loss("2027-06-01", 5_000_000)))
 
   expect settlements.map(each => each.recovery) == [4_000_000, 4_000_000, 2_000_000, 0]
@@ -106,20 +90,20 @@ fn first_premium(terms: Terms, date: Str, in_layer: Money) -> Money {
 }
 
 test "the premium is pro rata to the amount and to the days left" {
-  expect Layer.new(usual).original_premium() == 365_000
-  expect first_premium(usual, "2027-01-01", 5_000_000) == 365_000
-  expect first_premium(usual, "2027-01-01", 1_000_000) == 73_000
-  expect first_premium(usual, "2027-01-02", 5_000_000) == 364_000
-  expect first_premium(usual, "2027-12-31", 5_000_000) == 1_000
-  expect first_premium(usual, "2027-12-31", 1_000_000) == 200
-  expect first_premium(Terms { ..usual, rate: 0 }, "2027-01-01", 5_000_000) == 0
+  expect Layer.new(thousand_a_day).original_premium() == 365_000
+  expect first_premium(thousand_a_day, "2027-01-01", 5_000_000) == 365_000
+  expect first_premium(thousand_a_day, "2027-01-01", 1_000_000) == 73_000
+  expect first_premium(thousand_a_day, "2027-01-02", 5_000_000) == 364_000
+  expect first_premium(thousand_a_day, "2027-12-31", 5_000_000) == 1_000
+  expect first_premium(thousand_a_day, "2027-12-31", 1_000_000) == 200
+  expect first_premium(Terms { ..thousand_a_day, rate: 0 }, "2027-01-01", 5_000_000) == 0
 }
 
 test "a period has its actual number of days" {
-  leap_year = Terms { ..usual, first_day: day("2028-01-01"), last_day: day("2028-12-31") }
+  leap_year = Terms { ..thousand_a_day, first_day: day("2028-01-01"), last_day: day("2028-12-31") }
   expect first_premium(leap_year, "2028-02-29", 5_000_000) == 306_161.20218579  // 307 of 366 days
 
-  one_day = Terms { ..usual, last_day: usual.first_day }
+  one_day = Terms { ..thousand_a_day, last_day: thousand_a_day.first_day }
   expect first_premium(one_day, "2027-01-01", 5_000_000) == 365_000
 }
 
@@ -155,7 +139,7 @@ test "a first day's premium that rounds up passes the unrounded ceiling" {
 
 test "the loss that's given first takes the reinstatement, and its date sets the price" {
   (january, december) = (loss("2027-01-15", 6_000_000), loss("2027-12-15", 6_000_000))
-  var in_order = Layer.new(usual), out_of_order = Layer.new(usual)
+  var in_order = Layer.new(thousand_a_day), out_of_order = Layer.new(thousand_a_day)
 
   expect [january, december].map(each => in_order.settle(each).premium) == [351_000, 0]
   expect [december, january].map(each => out_of_order.settle(each).premium) == [17_000, 0]
@@ -178,10 +162,8 @@ test "the largest premium over the longest period is exact" {
   expect Layer.new(Terms { ..terms, rate: 7.000000000001 }) fails :premium_too_large
 }
 
-// The terms of the cases for prices, at an original premium of $625,000.
-fn with_prices(prices: [Int]) -> Terms {
-  Terms { ..usual, rate: 0.125, reinstatements: prices.size, prices }
-}
+// The usual terms, with a reinstatement for each price.
+fn with_prices(prices: [Int]) -> Terms { Terms { ..usual, reinstatements: prices.size, prices } }
 
 // The loss's recovery, amount reinstated and premium.
 fn Layer.figures(edit self, date: Str, amount: Money) -> (Money, Money, Money) {
@@ -215,7 +197,7 @@ test "prices can fall" {
 
 test "a price scales the reinstatement premium, and not the original one" {
   cases: List<(Terms, Money)> = [
-    (Terms { ..usual, rate: 0.125 }, 282_534.24657534),
+    (usual, 282_534.24657534),
     (with_prices([100]), 282_534.24657534),
     (with_prices([75]), 211_900.68493151),
   ]

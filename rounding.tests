@@ -1,4 +1,5 @@
 import u128 { U128 }
+import ./tests/helpers { Natural, Positive }
 
 fn divide(numerator: u64, denominator: u64) -> Int {
   divide_half_even(U128 { low: numerator }, U128 { low: denominator })
@@ -27,9 +28,6 @@ test "the largest numerator and denominator round correctly" {
   expect divide_half_even(just_under_half_less, denominator) == Int.max_value()
   expect divide_half_even(just_over_half_less, denominator) == Int.max_value() - 1
 }
-
-type Natural = Int where it >= 0
-type Positive = Int where it >= 1
 
 test "it agrees with std's rounding" (a: Natural, b: Natural, c: Positive) {
   (part, whole) = (min(Int(b), Int(c)), max(Int(b), Int(c)))

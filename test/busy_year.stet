@@ -3,15 +3,7 @@
 import random
 import reinstatement { Account, Loss, Money, Terms }
 import time { Date }
-
-const usual = Terms {
-  retention: 1_000_000,
-  limit: 5_000_000,
-  reinstatements: 1,
-  rate: 0.125,
-  first_day: Date { year: 2027, month: 1, day: 1 },
-  last_day: Date { year: 2027, month: 12, day: 31 },
-}
+import ../tests/helpers { usual }
 
 // The total recovery, amount reinstated and premium, and the cover left.
 type Totals = (Money, Money, Money, Money)

@@ -5,6 +5,7 @@ import reinstatement {
   Account, Adjustment, EntryError, Layer, Line, Loss, Money, Rate, Statement, Terms,
 }
 import time { Date }
+import ./helpers { random_prices }
 
 type Entry = report(Text, Loss) | revise(Text, Loss) | withdraw(Text)
 type Pile = Map<Text, Loss>
@@ -189,6 +190,6 @@ test "an account with prices agrees with settling the year again by hand" (
   scale: Scale,
 ) {
   var rng = random.new(seed), terms = random_terms(edit rng, scale)
-  terms.prices = List.filled_by(terms.reinstatements, _ => [0, 100, rng.below(101)][rng.below(3)])
+  terms.prices = random_prices(edit rng, terms.reinstatements)
   expect_agreement(terms, List.filled_by(80, _ => random_entry(edit rng, terms)))
 }

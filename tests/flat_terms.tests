@@ -1,26 +1,17 @@
 // Terms whose fields are written beside a program's own, in one JSON object.
 import format
 import json { Json }
-import reinstatement { Layer, Loss, Money, Terms }
-import time { Date }
+import reinstatement { Layer, Money, Terms }
+import ./helpers { loss, usual }
 
 data Treaty is Json { name: Text, terms: format.Flat<Terms> }
-
-const usual = Terms {
-  retention: 1_000_000,
-  limit: 5_000_000,
-  reinstatements: 1,
-  rate: 0.125,
-  first_day: Date { year: 2027, month: 1, day: 1 },
-  last_day: Date { year: 2027, month: 12, day: 31 },
-}
 
 const members = `"name":"X","retention":1000000,"limit":5000000,"reinstatements":1,"rate":0.125,`
   + `"first_day":"2027-01-01","last_day":"2027-12-31"`
 
 fn Treaty.premium_in_april(self) -> Money {
   var layer = Layer.new(@terms.value)
-  layer.settle(Loss { date: Date { year: 2027, month: 4, day: 1 }, amount: 4_000_000 }).premium
+  layer.settle(loss("2027-04-01", 4_000_000)).premium
 }
 
 test "a name and six terms are read side by side" {

@@ -4,6 +4,7 @@ import big { Integer }
 import random
 import reinstatement { Layer, Loss, Money, Rate, Terms }
 import time { Date }
+import ./helpers { Natural, Positive, random_prices }
 
 // Amounts are in micro-cents, and rates in trillionths. Days count from 0, the contract's first.
 data Contract {
@@ -143,8 +144,6 @@ test "every small contract with prices agrees with the ledger" {
   }
 }
 
-type Natural = Int where it >= 0
-type Positive = Int where it >= 1
 type Days = Int where 1 <= it <= 3_652_425  // The years 0 to 9999.
 
 test "any contract agrees with the ledger, or is too large for Money" (
@@ -206,7 +205,7 @@ test "a contract of any size agrees with the ledger at any prices" (seed: u64) {
     reinstatements,
     rate: highest_rate - rng.below(highest_rate),
     days: 1 + rng.below([3, 366, 3_652_425][rng.below(3)]),
-    prices: List.filled_by(reinstatements, _ => [0, 100, rng.below(101)][rng.below(3)]),
+    prices: random_prices(edit rng, reinstatements),
   }
 
   claims =

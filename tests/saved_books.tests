@@ -3,20 +3,12 @@
 import bytes { Bytes }
 import codec
 import json { Json }
-import reinstatement { Layer, Loss, Money, Rate, Terms }
+import reinstatement { Layer, Money, Rate, Terms }
 import time { Date }
+import ./helpers { loss, usual }
 
 data Book<Treaties> { treaties: Treaties }
 Book<Treaties: Bytes<For>> is Bytes
-
-const usual = Terms {
-  retention: 1_000_000,
-  limit: 5_000_000,
-  reinstatements: 1,
-  rate: 0.125,
-  first_day: Date { year: 2027, month: 1, day: 1 },
-  last_day: Date { year: 2027, month: 12, day: 31 },
-}
 
 const twice = Terms { ..usual, reinstatements: 2 }
 const priced = Terms { ..usual, reinstatements: 3, prices: [0, 50, 100] }
@@ -34,18 +26,13 @@ const list_of_stand_ins = "62"
 // The bytes of a book whose `treaties` are these, in hex.
 fn book_of(treaties: Str) -> List<u8> { codec.from_hex("814bd4{treaties}") else panic("not hex") }
 
-fn Layer.premium_on_first(edit self, month: Int, amount: Money) -> Money {
-  date = Date.of(2027, month, 1) else panic("not a month")
-  @settle(Loss { date, amount }).premium
-}
-
 test "a book from before there were prices opens with none" {
   book = bytes.try_decode<Book<List<Terms>>>(book_of(list_before_prices)) else panic("it's lost")
   expect book.treaties == [usual, twice]
 
   for terms in book.treaties {
     var layer = Layer.new(terms)
-    expect layer.premium_on_first(month: 4, amount: 4_000_000) == 282_534.24657534
+    expect layer.settle(loss("2027-04-01", 4_000_000)).premium == 282_534.24657534
   }
 }
 
@@ -65,8 +52,8 @@ test "a book that was saved through the stand-in keeps its prices" {
   expect bytes.try_decode<Book<List<Terms>>>(bytes.encode(book)) == book
 
   var layer = Layer.new(book.treaties[1])
-  expect layer.premium_on_first(month: 3, amount: 4_000_000) == 0
-  expect layer.premium_on_first(month: 4, amount: 5_000_000) == 94_178.08219178
+  expect layer.settle(loss("2027-03-01", 4_000_000)).premium == 0
+  expect layer.settle(loss("2027-04-01", 5_000_000)).premium == 94_178.08219178
 }
 
 // Terms as 53b4feb declared them.

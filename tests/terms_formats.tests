@@ -3,21 +3,12 @@ import bytes { Bytes }
 import codec
 import json { Json }
 import reinstatement { Terms }
-import time { Date }
+import ./helpers { usual }
 
 data Treaty { terms: Terms }
 Treaty is Json, Bytes
 
-const day = Date { year: 2027, month: 1, day: 1 }
-
-const plain = Terms {
-  retention: 1,
-  limit: 5,
-  reinstatements: 1,
-  rate: 0.125,
-  first_day: day,
-  last_day: day,
-}
+const plain = Terms { ..usual, retention: 1, limit: 5, last_day: usual.first_day }
 
 test "terms print their prices only if they have some" {
   fields = "retention: 1.00000000, limit: 5.00000000, reinstatements: 1, rate: 0.125000000000, "
@@ -27,8 +18,6 @@ test "terms print their prices only if they have some" {
 }
 
 test "the usual terms print as they did before there were prices" {
-  last_day = Date { year: 2027, month: 12, day: 31 }
-  usual = Terms { ..plain, retention: 1_000_000, limit: 5_000_000, last_day }
   fields = "retention: 1000000.00000000, limit: 5000000.00000000, reinstatements: 1, "
     + "rate: 0.125000000000, first_day: 2027-01-01, last_day: 2027-12-31"
   expect "{usual}" == "Terms \{ {fields} }"
