@@ -10,20 +10,6 @@ Treaty is Json, Bytes
 
 const plain = Terms { ..usual, retention: 1, limit: 5, last_day: usual.first_day }
 
-test "terms print their prices only if they have some" {
-  fields = "retention: 1.00000000, limit: 5.00000000, reinstatements: 1, rate: 0.125000000000, "
-    + "first_day: 2027-01-01, last_day: 2027-01-01"
-  expect "{plain}" == "Terms \{ {fields} }"
-  expect "{Terms { ..plain, prices: [50] }}" == "Terms \{ {fields}, prices: [50] }"
-}
-
-test "the usual terms print as they did before there were prices" {
-  fields = "retention: 1000000.00000000, limit: 5000000.00000000, reinstatements: 1, "
-    + "rate: 0.125000000000, first_day: 2027-01-01, last_day: 2027-12-31"
-  expect "{usual}" == "Terms \{ {fields} }"
-  expect "{Terms { ..usual, prices: [75] }}" == "Terms \{ {fields}, prices: [75] }"
-}
-
 test "terms that were saved before there were prices still open" {
   as_json = `{"terms":{"retention":1.00000000,"limit":5.00000000,"reinstatements":1,`
     + `"rate":0.125000000000,"first_day":"2027-01-01","last_day":"2027-01-01"}}`

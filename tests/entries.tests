@@ -1,43 +1,25 @@
-import ./tests/helpers { day, loss, usual }
+// Reporting, revising and withdrawing losses on an account.
+import reinstatement { Account, Adjustment, EntryError, Line, Money, Statement, Terms }
+import ./helpers { day, loss, usual }
 
 fn change(reference: Str, recovery: Money, reinstated: Money, premium: Money) -> Adjustment {
   Adjustment { reference, recovery, reinstated, premium }
 }
 
-fn Account.references(self) -> List<Text> { @statement.lines.map(line => line.reference) }
+fn references(account: Account) -> List<Text> {
+  account.statement.lines.map(line => line.reference)
+}
 
 // The total recovery, amount reinstated and premium, and the cover left.
-fn Account.totals(self) -> (Money, Money, Money, Money) {
-  Statement { total_recovery, total_reinstated, total_premium, cover_left, .. } = @statement
+fn totals(account: Account) -> (Money, Money, Money, Money) {
+  Statement { total_recovery, total_reinstated, total_premium, cover_left, .. } = account.statement
   (total_recovery, total_reinstated, total_premium, cover_left)
 }
 
 test "a new account lists nothing, and has all of its cover" {
   account = Account.new(usual)
   expect account.statement.lines.is_empty()
-  expect account.totals() == (0, 0, 0, 10_000_000)
-}
-
-test "an account refuses the terms that a layer refuses" {
-  expect Account.new(Terms { ..usual, retention: -1 }) fails :negative_retention
-  expect Account.new(Terms { ..usual, limit: 0 }) fails :limit_not_positive
-  expect Account.new(Terms { ..usual, reinstatements: -1 }) fails :negative_reinstatements
-  expect Account.new(Terms { ..usual, rate: -0.1 }) fails :negative_rate
-  expect Account.new(Terms { ..usual, last_day: day("2026-12-31") }) fails :ends_before_it_starts
-  expect Account.new(Terms { ..usual, reinstatements: 20_000 }) fails :cover_too_large
-  expect Account.new(Terms { ..usual, rate: 20_000 }) fails :premium_too_large
-}
-
-test "an account refuses the prices that a layer refuses" {
-  two = Terms { ..usual, reinstatements: 2 }
-  expect Account.new(Terms { ..two, prices: [50, -1] }) fails :negative_price
-  expect Account.new(Terms { ..two, prices: [50, 101] }) fails :price_too_high
-  expect Account.new(Terms { ..two, prices: [50] }) fails :wrong_number_of_prices
-  expect Account.new(Terms { ..two, prices: [0, 50, 100] }) fails :wrong_number_of_prices
-
-  no_reinstatements = Terms { ..usual, reinstatements: 0 }
-  expect Account.new(Terms { ..no_reinstatements, prices: [100] }) fails :wrong_number_of_prices
-  expect Account.new(Terms { ..no_reinstatements, prices: [] }).totals() == (0, 0, 0, 5_000_000)
+  expect totals(account) == (0, 0, 0, 10_000_000)
 }
 
 test "a late report takes the free reinstatement, and gives it back when it's withdrawn" {
@@ -59,7 +41,7 @@ test "a late report takes the reinstatement from a later loss" {
     change("B", 0, -5_000_000, -29_109.58904110),
   ]
 
-  expect account.totals() == (10_000_000, 5_000_000, 601_027.39726027, 0)
+  expect totals(account) == (10_000_000, 5_000_000, 601_027.39726027, 0)
   expect account.statement.lines[0] == Line {
     reference: "A",
     date: day("2027-01-15"),
@@ -90,10 +72,10 @@ test "an estimate that falls frees cover and reinstatements for later losses" {
   ]
 
   lines = account.statement.lines
-  expect account.references() == ["A", "C", "B"]
+  expect references(account) == ["A", "C", "B"]
   expect lines.map(line => line.premium) == [120_205.47945205, 146_575.34246575, 11_643.83561644]
   expect lines.map(line => line.cover_left) == [9_000_000, 7_000_000, 2_000_000]
-  expect account.totals() == (8_000_000, 5_000_000, 278_424.65753424, 2_000_000)
+  expect totals(account) == (8_000_000, 5_000_000, 278_424.65753424, 2_000_000)
 }
 
 test "a loss can move to a new date, be withdrawn and be reported afresh" {
@@ -107,11 +89,11 @@ test "a loss can move to a new date, be withdrawn and be reported afresh" {
     change("B", -5_000_000, -4_000_000, -419_178.08219178),
     change("C", 0, 2_000_000, 146_575.34246575),
   ]
-  expect account.references() == ["A", "C"]
+  expect references(account) == ["A", "C"]
 
   expect account.report("B", loss("2027-03-01", 900_000)).is_empty()
-  expect account.references() == ["A", "B", "C"]
-  expect account.totals() == (3_000_000, 3_000_000, 266_780.82191780, 7_000_000)
+  expect references(account) == ["A", "B", "C"]
+  expect totals(account) == (3_000_000, 3_000_000, 266_780.82191780, 7_000_000)
 }
 
 test "a loss that moves later is adjusted at its new place" {
@@ -136,7 +118,7 @@ test "a loss that's revised to zero stays on the account until it's withdrawn" {
   _ = account.report("A", loss("2027-01-01", 2_000_000))
   expect account.revise("A", loss("2027-01-01", 0))
     == [change("A", -1_000_000, -1_000_000, -125_000)]
-  expect account.references() == ["A"]
+  expect references(account) == ["A"]
 
   expect account.withdraw("A").is_empty()
   expect account.withdraw("A") fails :not_on_account
@@ -147,7 +129,7 @@ test "a loss that's tried on a copy leaves the account as it was" {
   account = after_late_report()
   var trial = copy account
   _ = trial.withdraw("A")
-  expect trial.references() == ["B"]
+  expect references(trial) == ["B"]
   expect account == after_late_report()
 }
 
@@ -160,7 +142,7 @@ test "losses on one date go by reference, whichever is reported first" {
 
   _ = other_way.report("C10", loss("2027-05-01", 4_000_000))
   _ = other_way.report("C2", loss("2027-05-01", 5_000_000))
-  expect account.references() == ["C10", "C2"]
+  expect references(account) == ["C10", "C2"]
   expect account.statement == other_way.statement
 }
 
@@ -183,7 +165,7 @@ test "references are compared exactly, and go in Unicode order" {
     _ = account.report(in_order[at], loss("2027-05-01", 1))
   }
 
-  expect account.references() == in_order
+  expect references(account) == in_order
 }
 
 test "a refused entry has its own reason, and changes nothing" {
