@@ -1,11 +1,64 @@
-// Books of treaties that earlier versions of the package saved. Commit 53b4feb had no prices, and
-// 1976ffe wrote terms through a stand-in.
+// Saving the package's types in a program's own, and opening what earlier versions saved.
 import bytes { Bytes }
 import codec
+import format
 import json { Json }
 import reinstatement { Layer, Money, Rate, Terms }
 import time { Date }
 import ./helpers { loss, usual }
+
+data Nested { terms: Terms }
+Nested is Json, Bytes
+
+// Terms whose fields are written beside a program's own, in one JSON object.
+
+data Treaty is Json { name: Text, terms: format.Flat<Terms> }
+
+const members = `"name":"X","retention":1000000,"limit":5000000,"reinstatements":1,"rate":0.125,`
+  + `"first_day":"2027-01-01","last_day":"2027-12-31"`
+
+fn Treaty.premium_in_april(self) -> Money {
+  var layer = Layer.new(@terms.value)
+  layer.settle(loss("2027-04-01", 4_000_000)).premium
+}
+
+test "a name and six terms are read side by side" {
+  treaty = json.decode<Treaty>("\{{members}}")
+  expect treaty == Treaty { name: "X", terms: format.Flat(usual) }
+  expect treaty.premium_in_april() == 282_534.24657534
+}
+
+test "prices are read beside them" {
+  treaty = json.decode<Treaty>("\{{members},\"prices\":[75]}")
+  expect treaty.premium_in_april() == 211_900.68493151
+}
+
+test "a strict reading refuses misspelled prices beside them" {
+  expect json.decode_strict<Treaty>("\{{members},\"price\":[0]}") fails json.Error {
+    path: "price",
+    ..,
+  }
+}
+
+// A case with a tag shares its object too.
+type Cover = none_bought | excess_of_loss(Terms)
+Cover is Json { tag = :member("kind") }
+
+test "any terms share an object by the members that they have alone" (terms: Terms) {
+  nested = json.encode(Nested { terms })
+  own = nested.trim_prefix(`{"terms":{`).trim_suffix("}}")
+  flat = "\{\"name\":\"X\",{own}}"
+  tagged = "\{\"kind\":\"excess_of_loss\",{own}}"
+
+  treaty = Treaty { name: "X", terms: format.Flat(terms) }
+  expect json.encode(treaty) == flat
+  expect json.decode_strict<Treaty>(flat) == treaty
+  expect json.encode(Cover.excess_of_loss(terms)) == tagged
+  expect json.decode_strict<Cover>(tagged) == :excess_of_loss(terms)
+}
+
+// What earlier versions of the package saved. Commit 53b4feb had no prices, and 1976ffe wrote terms
+// through a stand-in.
 
 data Book<Treaties> { treaties: Treaties }
 Book<Treaties: Bytes<For>> is Bytes
@@ -25,6 +78,17 @@ const list_of_stand_ins = "62"
 
 // The bytes of a book whose `treaties` are these, in hex.
 fn book_of(treaties: Str) -> List<u8> { codec.from_hex("814bd4{treaties}") else panic("not hex") }
+
+test "terms that were saved before there were prices still open" {
+  small = Terms { ..usual, retention: 1, limit: 5, last_day: usual.first_day }
+  as_json = `{"terms":{"retention":1.00000000,"limit":5.00000000,"reinstatements":1,`
+    + `"rate":0.125000000000,"first_day":"2027-01-01","last_day":"2027-01-01"}}`
+  as_bytes = codec.from_hex(
+    "8156d286e432953e97559265866deeeb1c00a2941a1d1953511b00e1f505011953511b0065cd1d"
+  ) else panic("that's hex")
+  expect json.try_decode<Nested>(as_json) == Nested { terms: small }
+  expect bytes.try_decode<Nested>(as_bytes) == Nested { terms: small }
+}
 
 test "a book from before there were prices opens with none" {
   book = bytes.try_decode<Book<List<Terms>>>(book_of(list_before_prices)) else panic("it's lost")
@@ -169,5 +233,6 @@ test "terms from the stand-in open the same, whatever held them" (all: List<Term
 test "terms read back with their prices, whatever holds them" (all: List<Terms>, one: Terms) {
   saved = hold(all, one, terms => terms)
   expect bytes.try_decode<Holders<Terms>>(bytes.encode(saved)) == saved
+  expect json.try_decode<Holders<Terms>>(json.encode(saved)) == saved
   expect json.decode_strict<Holders<Terms>>(json.encode(saved)) == saved
 }
