@@ -125,6 +125,32 @@ test "a loss that's revised to zero stays on the account until it's withdrawn" {
   expect account == Account.new(usual)
 }
 
+test "a withdrawal from the middle moves a later loss to a cheaper reinstatement" {
+  var account = Account.new(Terms { ..usual, reinstatements: 3, prices: [0, 50, 100] })
+  _ = account.report("A", loss("2027-02-01", 4_000_000))
+  _ = account.report("B", loss("2027-05-01", 5_000_000))
+  _ = account.report("C", loss("2027-09-01", 6_000_000))
+  expect account.statement.lines.map(line => line.premium) == [0, 83_904.10958904, 146_232.87671233]
+
+  expect account.withdraw("B")
+    == [change("B", -4_000_000, -4_000_000, -83_904.10958904), change("C", 0, 0, -83_561.64383562)]
+  expect references(account) == ["A", "C"]
+  expect account.statement.lines.map(line => line.cover_left) == [17_000_000, 12_000_000]
+  expect account.statement.total_premium == 62_671.23287671
+}
+
+test "once the cover is gone, only a withdrawal that frees some returns adjustments" {
+  var account = Account.new(Terms { ..usual, reinstatements: 0 })
+  expect account.report("A", loss("2027-02-01", 6_000_000)) == [change("A", 5_000_000, 0, 0)]
+  expect account.report("B", loss("2027-05-01", 3_000_000)).is_empty()
+  expect account.report("C", loss("2027-09-01", 9_000_000)).is_empty()
+
+  expect account.withdraw("B").is_empty()
+  expect account.withdraw("A") == [change("A", -5_000_000, 0, 0), change("C", 5_000_000, 0, 0)]
+  expect references(account) == ["C"]
+  expect account.statement.cover_left == 0
+}
+
 test "a loss that's tried on a copy leaves the account as it was" {
   account = after_late_report()
   var trial = copy account
@@ -186,6 +212,17 @@ test "a refused entry has its own reason, and changes nothing" {
   expect account == before
 }
 
+test "an entry with several faults is refused for its reference, and then for its amount" {
+  var account = Account.new(usual)
+  _ = account.report("A", loss("2027-01-15", 2_000_000))
+  faulty = loss("2028-01-01", -1)
+
+  expect account.report("B", faulty) fails :negative_amount
+  expect account.revise("A", faulty) fails :negative_amount
+  expect account.report("A", faulty) fails :already_reported
+  expect account.revise("Z", faulty) fails :not_on_account
+}
+
 test "a refused entry is told what's wrong with it" {
   expect EntryError.all.map(error => (error, "{error}")) == [
     (:empty_reference, "a loss's reference can't be empty"),
@@ -241,5 +278,8 @@ test "the total premium can be as large as Money, and even a withdrawal can't ta
   // Each small loss saves half a micro-cent, as its premium of 4.5 rounds down.
   before = account
   expect account.withdraw("L0") fails :total_premium_too_large
+
+  // A loss's own fault is found before the losses ahead of it are settled again.
+  expect account.revise("L0", loss("2028-01-01", 1)) fails :outside_period
   expect account == before
 }

@@ -49,6 +49,33 @@ test "a price scales the reinstatement premium, and not the original one" {
   }
 }
 
+test "no prices and prices of 100 charge the same, in a period with a leap day" {
+  terms = Terms {
+    ..usual,
+    reinstatements: 2,
+    first_day: day("2027-07-01"),
+    last_day: day("2028-06-30"),
+  }
+
+  cases: List<(List<Int>, Money)> = [
+    ([], 168_032.78688525),
+    ([100, 100], 168_032.78688525),
+    ([100, 33], 111_741.80327869),
+  ]
+
+  for (prices, second_premium) in cases {
+    var layer = Layer.new(Terms { ..terms, prices })
+    expect layer.settle(loss("2027-10-01", 4_000_000)).premium == 280_737.70491803
+    expect layer.settle(loss("2028-02-29", 5_000_000)).premium == second_premium
+  }
+}
+
+test "a tie that a price makes goes to the even micro-cent" {
+  var layer = Layer.new(Terms { ..with_prices([50]), rate: 1 })
+  losses = [1, 3, 5, 7].map(above => loss("2027-01-01", usual.retention + Money.units(above)))
+  expect losses.map(each => layer.settle(each).premium.units) == [0, 2, 2, 4]
+}
+
 test "a loss that spans two reinstatements is rounded only once" {
   // The parts cost 0.4 and 0.3 of a micro-cent, and each would round to nothing.
   var layer =

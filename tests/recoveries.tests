@@ -55,6 +55,11 @@ test "a loss that's refused changes nothing" {
   expect layer == Layer.new(usual)
 }
 
+test "a negative loss outside the period is refused as negative" {
+  var layer = Layer.new(usual)
+  expect layer.settle(loss("2028-01-01", -1)) fails :negative_amount
+}
+
 fn loss_refusal(refused: Loss) -> Text? {
   var layer = Layer.new(usual)
   _ = layer.settle(refused) catch e { return "{e}" }

@@ -3,12 +3,28 @@ import bytes { Bytes }
 import codec
 import format
 import json { Json }
-import reinstatement { Layer, Money, Rate, Terms }
+import reinstatement { Account, Adjustment, Layer, Money, Rate, Statement, Terms }
 import time { Date }
 import ./helpers { loss, usual }
 
 data Nested { terms: Terms }
 Nested is Json, Bytes
+
+data Billing { statement: Statement, adjustment: Adjustment }
+Billing is Json, Bytes
+
+test "a statement and an adjustment read back as they were saved" {
+  var account = Account.new(Terms { ..usual, prices: [75] })
+  [adjustment] = account.report("A", loss("2027-04-01", 4_000_000)) else panic("A is the only loss")
+  billing = Billing { statement: account.statement, adjustment }
+
+  expect json.try_decode<Billing>(json.encode(billing)) == billing
+  expect bytes.try_decode<Billing>(bytes.encode(billing)) == billing
+  expect json.encode(billing).ends_with(
+    `"adjustment":{"reference":"A","recovery":3000000.00000000,"reinstated":3000000.00000000,`
+      + `"premium":211900.68493151}}`
+  )
+}
 
 // Terms whose fields are written beside a program's own, in one JSON object.
 
