@@ -6,7 +6,7 @@ must be proved
 must not panic
 must terminate
 
-part terms_formats, proofs/reinstatement
+part premium, terms_formats, definitions/reinstatement, proofs/reinstatement
 
 import format
 import time { Date }
@@ -237,212 +237,4 @@ pub fn Layer.settle(edit self, loss: Loss) -> Settlement fails LossError {
   @recovered += recovery
 
   Settlement { recovery, reinstated, premium, cover_left: @cover_left() }
-}
-
-// The full price of an amount of cover, from a date to the end of the contract. The limit cancels
-// out of (rate * limit) * (amount / limit) * (days left / days), which keeps the product within 128
-// bits.
-fn Terms.premium_for(self, amount: Money, from: Date) -> Money {
-  proved require @is_valid(), 0 <= amount <= @limit, @first_day <= from <= @last_day
-
-  claim @is_premium(result, amount, from)
-  claim result >= 0 and @is_within_ceiling(result, amount)
-
-  days = time.days_between(@first_day, @last_day) + 1
-  days_left = time.days_between(from, @last_day) + 1
-  for_whole_period = @at_rate(amount)
-
-  // This is at most 63 bits of money, 40 of rate_scale and 22 of days.
-  proof mul_monotonic(for_whole_period.value(), Int.max_value() * rate_scale, days_left)
-  money_days = for_whole_period.checked_mul(U128 { low: u64(days_left) }) else never
-  premium = divide_half_even(money_days, u128.mul_wide(rate_scale, u64(days)))
-  proof rounding.common_factor_is_ignored(
-    premium,
-    money_days.value(),
-    rate_scale * days,
-    @limit.units,
-  )
-  proof @stays_within_ceiling(Money.units(premium), amount, days_left, days)
-  Money.units(premium)
-}
-
-// The same at the terms' prices, once `earlier` has been recovered. The product can pass 128 bits,
-// which takes about twice as long to round.
-fn Terms.premium_at_prices(self, amount: Money, from: Date, earlier: Money) -> Money {
-  proved require @is_valid(), @prices.size > 0, @can_reinstate(earlier, amount)
-  proved require @first_day <= from <= @last_day
-
-  claim @is_premium_after(earlier.units, result, amount, from)
-  claim result >= 0 and @is_within_ceiling(result, amount)
-
-  days = time.days_between(@first_day, @last_day) + 1
-  days_left = time.days_between(from, @last_day) + 1
-  for_whole_period = @at_prices(amount, earlier)
-  denominator = u128.mul_wide(rate_scale * full_price, u64(days))
-  proof @at_most_full_price(earlier.units, amount.units)
-  prove for_whole_period.value() <= Int.max_value() * rate_scale * 100
-  premium = scale_half_even(for_whole_period, u32(days_left), denominator)
-  proof rounding.common_factor_is_ignored(
-    premium,
-    for_whole_period.value() * days_left,
-    denominator.value(),
-    @limit.units,
-  )
-  proof @prices_stay_within_ceiling(
-    Money.units(premium),
-    amount,
-    for_whole_period.value(),
-    days_left,
-    days,
-  )
-  Money.units(premium)
-}
-
-// The rate times each part of the amount, times that part's price.
-fn Terms.at_prices(self, amount: Money, earlier: Money) -> U128 {
-  proved require @is_valid(), @prices.size > 0, @can_reinstate(earlier, amount)
-
-  claim result.value() == @rate.units * @priced(earlier.units, amount.units)
-
-  proof @spans_two(earlier.units, amount.units)
-  if amount == 0 { return u128.zero }
-
-  // The amount is at most a limit, so it can finish one reinstatement and start the next, but no
-  // more than that.
-  number = earlier.units / @limit.units
-  left_of_it = @limit - Money.units(earlier.units % @limit.units)
-  if amount <= left_of_it { return @at_price(amount, @prices[number]) }
-
-  to_finish = @at_price(left_of_it, @prices[number])
-  to_start_next = @at_price(amount - left_of_it, @prices[number + 1])
-  to_finish.checked_add(to_start_next) else never
-}
-
-fn Terms.at_price(self, amount: Money, price: Int) -> U128 {
-  proved require @is_valid(), 0 <= amount <= @limit, 0 <= price <= full_price
-
-  claim result.value() == @rate.units * amount.units * price
-  claim result.value() <= Int.max_value() * rate_scale * full_price
-
-  @at_rate(amount).checked_mul(U128 { low: u64(price) }) else never
-}
-
-// The amount times the rate, unrounded, in units of 1 / rate_scale of a micro-cent.
-fn Terms.at_rate(self, amount: Money) -> U128 {
-  proved require amount >= 0, @rate >= 0
-
-  u128.mul_wide(u64(amount.units), u64(@rate.units))
-}
-
-// The claims are written in terms of these definitions, whose arithmetic is exact and unbounded.
-// Amounts are in micro-cents.
-
-pub spec fn Terms.is_valid(self) -> Bool {
-  @retention >= 0
-    and @limit > 0
-    and @reinstatements >= 0
-    and @rate >= 0
-    and @first_day <= @last_day
-    and @total_cover() <= Int.max_value()
-    and @rate.units * @limit.units <= Int.max_value() * rate_scale
-    and (@prices.is_empty() or @prices.size == @reinstatements)
-    and every price in @prices { 0 <= price <= 100 }
-}
-
-pub spec fn Terms.has_fault(self, error: TermsError) -> Bool {
-  match error {
-    :negative_retention => @retention < 0
-    :limit_not_positive => @limit <= 0
-    :negative_reinstatements => @reinstatements < 0
-    :negative_rate => @rate < 0
-    :ends_before_it_starts => @last_day < @first_day
-    :cover_too_large => @total_cover() > Int.max_value()
-    :premium_too_large => @rate.units * @limit.units > Int.max_value() * rate_scale
-    :wrong_number_of_prices => @prices.size > 0 and @prices.size != @reinstatements
-    :negative_price => any price in @prices { price < 0 }
-    :price_too_high => any price in @prices { price > 100 }
-  }
-}
-
-pub spec fn Terms.total_cover(self) -> Int { @limit.units * (1 + @reinstatements) }
-
-pub spec fn Terms.part_in_layer(self, loss: Loss) -> Int {
-  min(max(loss.amount.units - @retention.units, 0), @limit.units)
-}
-
-// Counts both the date and the contract's last day.
-pub spec fn Terms.days_from(self, date: Date) -> Int { time.days_between(date, @last_day) + 1 }
-
-// Whether `premium` is the original premium, times the fraction of the limit that's reinstated,
-// times the fraction of the period that's left, rounded once. That's the full price.
-pub spec fn Terms.is_premium(self, premium: Money, reinstated: Money, date: Date) -> Bool {
-  is_half_even(
-    premium.units,
-    (@rate.units * @limit.units) * reinstated.units * @days_from(date),
-    rate_scale * @limit.units * @days_from(@first_day),
-  )
-}
-
-// The same, when `earlier` has been recovered before, and each part of what's reinstated is charged
-// at the price of the reinstatement that it falls in.
-pub spec fn Terms.is_premium_after(
-  self,
-  earlier: Int,
-  premium: Money,
-  reinstated: Money,
-  date: Date,
-) -> Bool {
-  is_half_even(
-    premium.units,
-    (@rate.units * @limit.units) * @priced(earlier, reinstated.units) * @days_from(date),
-    rate_scale * 100 * @limit.units * @days_from(@first_day),
-  )
-}
-
-// Each part of an amount that's reinstated, times its price, added up over all the reinstatements.
-pub spec fn Terms.priced(self, earlier: Int, amount: Int) -> Int {
-  opaque
-
-  claim if amount == 0 { result == 0 }
-  claim if @is_valid() { result >= 0 }
-
-  range_list(0, @reinstatements).sum(number => @part_in(number, earlier, amount) * @price(number))
-}
-
-// Reinstatement 0 is the first limit's worth of cover that's reinstated, 1 is the next, and so on.
-pub spec fn Terms.part_in(self, number: Int, earlier: Int, amount: Int) -> Int {
-  start = @limit.units * number
-  max(min(earlier + amount, start + @limit.units) - max(earlier, start), 0)
-}
-
-pub spec fn Terms.price(self, number: Int) -> Int { @prices.get(number) else 100 }
-
-spec fn Terms.can_reinstate(self, earlier: Money, amount: Money) -> Bool {
-  earlier >= 0
-    and 0 <= amount <= @limit
-    and (amount == 0 or earlier.units + amount.units <= @limit.units * @reinstatements)
-}
-
-// The ceiling is the original premium times the fraction of the limit that's reinstated, which
-// comes to the rate times the amount. It's rounded as a premium is (rule 5 in NOTES.md).
-pub spec fn Terms.is_within_ceiling(self, premium: Money, reinstated: Money) -> Bool {
-  every ceiling: Int {
-    if is_half_even(ceiling, @rate.units * reinstated.units, rate_scale) {
-      premium.units <= ceiling
-    }
-  }
-}
-
-// Part of the period never costs more than all of it, even after both are rounded.
-proof fn Terms.stays_within_ceiling(
-  self,
-  premium: Money,
-  amount: Money,
-  days_left: Int,
-  days: Int,
-) {
-  require @rate >= 0, amount >= 0, 1 <= days_left <= days
-  require is_half_even(premium.units, @rate.units * amount.units * days_left, rate_scale * days)
-
-  claim @is_within_ceiling(premium, amount)
 }

@@ -1,4 +1,4 @@
-// The lemmas about prices that reinstatement.stet's proofs use.
+// The lemmas that the proofs in reinstatement.stet and premium.stet use.
 
 part of reinstatement
 
@@ -82,6 +82,20 @@ proof fn Terms.prices_stay_within_ceiling(
 ) {
   require 0 <= for_whole_period <= @rate.units * amount.units * 100, 1 <= days_left <= days
   require is_half_even(premium.units, for_whole_period * days_left, rate_scale * 100 * days)
+
+  claim @is_within_ceiling(premium, amount)
+}
+
+// Part of the period never costs more than all of it, even after both are rounded.
+proof fn Terms.stays_within_ceiling(
+  self,
+  premium: Money,
+  amount: Money,
+  days_left: Int,
+  days: Int,
+) {
+  require @rate >= 0, amount >= 0, 1 <= days_left <= days
+  require is_half_even(premium.units, @rate.units * amount.units * days_left, rate_scale * days)
 
   claim @is_within_ceiling(premium, amount)
 }
