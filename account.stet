@@ -281,7 +281,7 @@ fn statement_of(terms: Terms, lines: [Line]) -> Statement fails EntryError {
     spec earlier = layer.recovered.units
     paid = layer.settle(Loss { date: line.date, amount: line.amount }) catch _ { never }
     Settlement { recovery, reinstated, premium, cover_left } = paid
-    proof one_price(terms, earlier, premium, reinstated, line.date)
+    proof only_one_premium(terms, earlier, premium, reinstated, line.date)
     proof next_premium(terms, lines, done)
     proof premium_never_falls(terms, lines, done + 1)
     total_reinstated += reinstated

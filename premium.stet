@@ -2,10 +2,10 @@
 
 part of reinstatement
 
-// The full price of an amount of cover, from a date to the end of the contract. The limit cancels
-// out of (rate * limit) * (amount / limit) * (days left / days), which keeps the product within 128
-// bits.
-fn Terms.premium_for(self, amount: Money, from: Date) -> Money {
+// The premium for an amount of cover at the full price, from a date to the end of the contract. The
+// limit cancels out of (rate * limit) * (amount / limit) * (days left / days), which keeps the
+// product within 128 bits.
+fn Terms.premium_at_full_price(self, amount: Money, from: Date) -> Money {
   proved require @is_valid(), 0 <= amount <= @limit, @first_day <= from <= @last_day
 
   claim @is_premium(result, amount, from)

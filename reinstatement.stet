@@ -30,7 +30,7 @@ pub type EntryError = account.EntryError
 // The `units` in a Rate of 1.
 const rate_scale = 1_000_000_000_000
 
-// Prices are percentages.
+// A price is a percentage, and a premium is an amount of money.
 const full_price = 100
 
 pub data Terms {
@@ -45,8 +45,8 @@ pub data Terms {
   // The contract covers both of these days.
   first_day: Date,
   last_day: Date,
-  // What each reinstatement costs, in order, from 0 for free to 100 for the full price. With no
-  // prices, each is charged in full.
+  // The percentage of its pro rata premium that each reinstatement is charged, in order, from 0 for
+  // free to 100 for the full price. With no prices, each is charged in full.
   prices: List<Int> = [],
 }
 
@@ -225,7 +225,7 @@ pub fn Layer.settle(edit self, loss: Loss) -> Settlement fails LossError {
   recovery = min(max(loss.amount - @terms.retention, 0), available)
   reinstated = min(recovery, in_reserve)
   premium = if @terms.prices.is_empty() {
-    @terms.premium_for(reinstated, loss.date)
+    @terms.premium_at_full_price(reinstated, loss.date)
   } else {
     @terms.premium_at_prices(reinstated, loss.date, earlier: @recovered)
   }

@@ -67,18 +67,12 @@ pub spec fn settles(terms: Terms, line: Line, unused: Int) -> Bool {
     and line.recovery.units == min(terms.part_in_layer(line.loss()), unused)
     and line.reinstated.units == min(line.recovery.units, max(unused - terms.limit.units, 0))
     and line.cover_left.units == unused - line.recovery.units
-    and is_priced(terms, terms.total_cover() - unused, line.premium, line.reinstated, line.date)
-}
-
-pub spec fn is_priced(
-  terms: Terms,
-  earlier: Int,
-  premium: Money,
-  reinstated: Money,
-  date: Date,
-) -> Bool {
-  opaque
-  terms.is_premium_after(earlier, premium, reinstated, date)
+    and terms.is_premium_after(
+      terms.total_cover() - unused,
+      line.premium,
+      line.reinstated,
+      line.date,
+    )
 }
 
 pub spec fn adds_up(terms: Terms, statement: Statement) -> Bool {
@@ -93,7 +87,7 @@ pub spec fn adds_up(terms: Terms, statement: Statement) -> Bool {
 // The total premium for some losses, given in any order. It can be more than Money holds.
 pub spec fn premium_due(terms: Terms, losses: [(Text, Loss)]) -> Int {
   opaque
-  losses.sum(each => premium_after(terms, each.1, part_before(terms, losses, each)))
+  losses.sum(each => premium_of_loss(terms, each.1, part_before(terms, losses, each)))
 }
 
 // The parts in the layer of all the losses that come before this one.
@@ -102,9 +96,9 @@ pub spec fn part_before(terms: Terms, losses: [(Text, Loss)], this: (Text, Loss)
 }
 
 // The premium for a loss, when the parts in the layer of those before it add up to `earlier`.
-pub spec fn premium_after(terms: Terms, loss: Loss, earlier: Int) -> Int {
+pub spec fn premium_of_loss(terms: Terms, loss: Loss, earlier: Int) -> Int {
   reinstatable = max(terms.total_cover() - terms.limit.units - earlier, 0)
-  price_of(
+  premium_after(
     terms,
     min(earlier, terms.total_cover()),
     min(terms.part_in_layer(loss), reinstatable),
@@ -112,7 +106,8 @@ pub spec fn premium_after(terms: Terms, loss: Loss, earlier: Int) -> Int {
   )
 }
 
-pub spec fn price_of(terms: Terms, earlier: Int, reinstated: Int, date: Date) -> Int {
+// The one premium that `Terms.is_premium_after` accepts. It can be more than Money holds.
+pub spec fn premium_after(terms: Terms, earlier: Int, reinstated: Int, date: Date) -> Int {
   opaque
 
   claim result >= 0

@@ -41,7 +41,7 @@ pub spec fn Terms.part_in_layer(self, loss: Loss) -> Int {
 pub spec fn Terms.days_from(self, date: Date) -> Int { time.days_between(date, @last_day) + 1 }
 
 // Whether `premium` is the original premium, times the fraction of the limit that's reinstated,
-// times the fraction of the period that's left, rounded once. That's the full price.
+// times the fraction of the period that's left, rounded once. That's the premium at the full price.
 pub spec fn Terms.is_premium(self, premium: Money, reinstated: Money, date: Date) -> Bool {
   is_half_even(
     premium.units,
@@ -82,6 +82,7 @@ pub spec fn Terms.part_in(self, number: Int, earlier: Int, amount: Int) -> Int {
   max(min(earlier + amount, start + @limit.units) - max(earlier, start), 0)
 }
 
+// A price is always a percentage, and never an amount of money.
 pub spec fn Terms.price(self, number: Int) -> Int { @prices.get(number) else 100 }
 
 spec fn Terms.can_reinstate(self, earlier: Money, amount: Money) -> Bool {

@@ -1,4 +1,4 @@
-// Prices a year of losses on a layer of $5 million in excess of $1 million.
+// Settles a year of losses on a layer of $5 million in excess of $1 million.
 import reinstatement { Layer, Loss, Money, Terms }
 import time { Date }
 

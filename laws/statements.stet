@@ -32,8 +32,8 @@ pub fn agrees_with_a_layer(book: Account) -> Bool {
 
     spec earlier = layer.recovered.units
     paid = layer.settle(Loss { date: line.date, amount: line.amount })
-    proof account.one_price(book.terms, earlier, paid.premium, paid.reinstated, line.date)
-    proof account.one_price(book.terms, earlier, line.premium, line.reinstated, line.date)
+    proof account.only_one_premium(book.terms, earlier, paid.premium, paid.reinstated, line.date)
+    proof account.only_one_premium(book.terms, earlier, line.premium, line.reinstated, line.date)
     Line { recovery, reinstated, premium, cover_left, .. } = line
     if paid != Settlement { recovery, reinstated, premium, cover_left } { return false }
   }

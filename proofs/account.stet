@@ -4,7 +4,7 @@ part of account
 
 // Reinstating nothing is free, so dropping a withdrawn loss's line leaves the total as it is.
 proof fn nothing_costs_nothing(terms: Terms, earlier: Int, premium: Money, date: Date) {
-  require terms.is_valid(), is_priced(terms, earlier, premium, 0, date)
+  require terms.is_valid(), terms.is_premium_after(earlier, premium, 0, date)
 
   claim premium == 0
 }
@@ -23,11 +23,17 @@ proof fn one_rounding(premium: Int, numerator: Int, denominator: Int) {
 }
 
 // Only one amount meets the rule for a premium.
-pub proof fn one_price(terms: Terms, earlier: Int, premium: Money, reinstated: Money, date: Date) {
+pub proof fn only_one_premium(
+  terms: Terms,
+  earlier: Int,
+  premium: Money,
+  reinstated: Money,
+  date: Date,
+) {
   require terms.is_valid(), reinstated >= 0, date <= terms.last_day
-  require is_priced(terms, earlier, premium, reinstated, date)
+  require terms.is_premium_after(earlier, premium, reinstated, date)
 
-  claim premium.units == price_of(terms, earlier, reinstated.units, date)
+  claim premium.units == premium_after(terms, earlier, reinstated.units, date)
 
   one_rounding(
     premium.units,
@@ -43,15 +49,15 @@ proof fn last_premium(terms: Terms, losses: [(Text, Loss)], last: (Text, Loss)) 
 
   claim premium_due(terms, losses + [last])
     == premium_due(terms, losses)
-      + premium_after(terms, last.1, losses.sum(each => terms.part_in_layer(each.1)))
+      + premium_of_loss(terms, last.1, losses.sum(each => terms.part_in_layer(each.1)))
 
   all = losses + [last]
 
   prove part_before(terms, all, last) == losses.sum(each => terms.part_in_layer(each.1))
   sum_same(
     losses,
-    each => premium_after(terms, each.1, part_before(terms, all, each)),
-    each => premium_after(terms, each.1, part_before(terms, losses, each)),
+    each => premium_of_loss(terms, each.1, part_before(terms, all, each)),
+    each => premium_of_loss(terms, each.1, part_before(terms, losses, each)),
   )
 }
 
@@ -59,7 +65,7 @@ proof fn next_premium(terms: Terms, lines: [Line], at: Int) {
   require is_in_order(lines), 0 <= at < lines.size
 
   claim premium_due(terms, losses_of(lines[..at + 1]))
-    == premium_due(terms, losses_of(lines[..at])) + premium_after(
+    == premium_due(terms, losses_of(lines[..at])) + premium_of_loss(
       terms,
       lines[at].loss(),
       lines[..at].sum(each => terms.part_in_layer(each.loss())),
@@ -95,10 +101,10 @@ proof fn nothing_adds_nothing(terms: Terms, losses: [(Text, Loss)], at: Int) {
 
   rest = losses.without(at)
 
-  prove every earlier: Int { price_of(terms, earlier, 0, losses[at].1.date) == 0 }
+  prove every earlier: Int { premium_after(terms, earlier, 0, losses[at].1.date) == 0 }
   sum_same(
     rest,
-    each => premium_after(terms, each.1, part_before(terms, losses, each)),
-    each => premium_after(terms, each.1, part_before(terms, rest, each)),
+    each => premium_of_loss(terms, each.1, part_before(terms, losses, each)),
+    each => premium_of_loss(terms, each.1, part_before(terms, rest, each)),
   )
 }

@@ -74,8 +74,8 @@ proof fn same_figures(terms: Terms, a: [Line], b: [Line], count: Int) {
     at = count - 1
     same_figures(terms, a, b, at)
     earlier = terms.total_cover() - account.cover_before(terms, a, at)
-    account.one_price(terms, earlier, a[at].premium, a[at].reinstated, a[at].date)
-    account.one_price(terms, earlier, b[at].premium, b[at].reinstated, b[at].date)
+    account.only_one_premium(terms, earlier, a[at].premium, a[at].reinstated, a[at].date)
+    account.only_one_premium(terms, earlier, b[at].premium, b[at].reinstated, b[at].date)
   }
 }
 

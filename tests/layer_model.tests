@@ -164,8 +164,9 @@ test "any contract agrees with the ledger, or is too large for Money" (
   }
 }
 
-// Numbers drawn as above seldom use up the reinstatements at a price. These are of a real treaty's
-// size, and the period starts on any day, so it may take in a leap day or the turn of a century.
+// Numbers drawn as above seldom use up the reinstatements for a premium. These are of a real
+// treaty's size, and the period starts on any day, so it may take in a leap day or the turn of a
+// century.
 test "a treaty agrees with the ledger as its cover runs out, between refused losses" (seed: u64) {
   var rng = random.new(seed)
   million = 100_000_000_000_000
