@@ -224,16 +224,7 @@ pub fn Layer.settle(edit self, loss: Loss) -> Settlement fails LossError {
   in_reserve = @cover_left() - available
   recovery = min(max(loss.amount - @terms.retention, 0), available)
   reinstated = min(recovery, in_reserve)
-  premium = if @terms.prices.is_empty() {
-    @terms.premium_at_full_price(reinstated, loss.date)
-  } else {
-    @terms.premium_at_prices(reinstated, loss.date, earlier: @recovered)
-  }
-
-  proof if @terms.prices.is_empty() {
-    @terms.no_prices_is_full_price(@recovered, premium, reinstated, loss.date)
-  }
-
+  premium = @terms.premium_to_reinstate(reinstated, loss.date, earlier: @recovered)
   @recovered += recovery
 
   Settlement { recovery, reinstated, premium, cover_left: @cover_left() }

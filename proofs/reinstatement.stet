@@ -54,25 +54,9 @@ proof fn Terms.at_most_full_price(self, earlier: Int, amount: Int) {
   @spans_two(earlier, amount)
 }
 
-// With no prices, the two rules for a premium are the same.
-proof fn Terms.no_prices_is_full_price(
-  self,
-  earlier: Money,
-  premium: Money,
-  amount: Money,
-  date: Date,
-) {
-  require @is_valid(), @prices.is_empty(), @can_reinstate(earlier, amount)
-  require @is_premium(premium, amount, date)
-
-  claim @is_premium_after(earlier.units, premium, amount, date)
-
-  @at_most_full_price(earlier.units, amount.units)
-}
-
-// A lower price for part of the period never costs more than the full price for all of it, even
-// after both are rounded.
-proof fn Terms.prices_stay_within_ceiling(
+// Part of the period at any prices never costs more than all of it at the full price, even after
+// both are rounded.
+proof fn Terms.stays_within_ceiling(
   self,
   premium: Money,
   amount: Money,
@@ -82,20 +66,6 @@ proof fn Terms.prices_stay_within_ceiling(
 ) {
   require 0 <= for_whole_period <= @rate.units * amount.units * 100, 1 <= days_left <= days
   require is_half_even(premium.units, for_whole_period * days_left, rate_scale * 100 * days)
-
-  claim @is_within_ceiling(premium, amount)
-}
-
-// Part of the period never costs more than all of it, even after both are rounded.
-proof fn Terms.stays_within_ceiling(
-  self,
-  premium: Money,
-  amount: Money,
-  days_left: Int,
-  days: Int,
-) {
-  require @rate >= 0, amount >= 0, 1 <= days_left <= days
-  require is_half_even(premium.units, @rate.units * amount.units * days_left, rate_scale * days)
 
   claim @is_within_ceiling(premium, amount)
 }
