@@ -105,7 +105,7 @@ pub fn Account.report(edit self, reference: Str, loss: Loss) -> List<Adjustment>
 
   if reference.is_empty() { fail :empty_reference }
   if @find(reference) is not none { fail :already_reported }
-  check_loss(@terms, loss)
+  check_entered(@terms, loss)
 
   var lines = copy @statement.lines
   insert_in_order(edit lines, Line {
@@ -143,7 +143,7 @@ pub fn Account.revise(edit self, reference: Str, loss: Loss) -> List<Adjustment>
   claim if succeeds { follows_order(result, @statement.lines) }
 
   at = @find(reference) else fail :not_on_account
-  check_loss(@terms, loss)
+  check_entered(@terms, loss)
 
   var lines = copy @statement.lines
   proof only_one_goes(lines, at)
@@ -225,9 +225,15 @@ fn Account.find(self, reference: Str) -> Int? {
   @statement.lines.find_where(line => line.reference == reference)
 }
 
-fn check_loss(terms: Terms, loss: Loss) fails EntryError {
-  if loss.amount < 0 { fail :negative_amount }
-  if not (terms.first_day <= loss.date <= terms.last_day) { fail :outside_period }
+// Refuses what a layer would, as an EntryError. Settling the loss would find the same faults, but
+// only if the total premium hadn't already grown too large.
+fn check_entered(terms: Terms, loss: Loss) fails EntryError {
+  terms.check_loss(loss) catch e {
+    fail match e {
+      :negative_amount => EntryError.negative_amount
+      :outside_period => EntryError.outside_period
+    }
+  }
 }
 
 // Text compares by its UTF-8 bytes, which is the order of its Unicode characters.

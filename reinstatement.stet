@@ -217,8 +217,7 @@ pub fn Layer.settle(edit self, loss: Loss) -> Settlement fails LossError {
         == (old self).cover_for_next_loss() - result.recovery + result.reinstated
   }
 
-  if loss.amount < 0 { fail :negative_amount }
-  if not (@terms.first_day <= loss.date <= @terms.last_day) { fail :outside_period }
+  @terms.check_loss(loss)
 
   available = @cover_for_next_loss()
   in_reserve = @cover_left() - available
@@ -228,4 +227,10 @@ pub fn Layer.settle(edit self, loss: Loss) -> Settlement fails LossError {
   @recovered += recovery
 
   Settlement { recovery, reinstated, premium, cover_left: @cover_left() }
+}
+
+// The one place where a loss is checked, for a layer and for an account.
+internal fn Terms.check_loss(self, loss: Loss) fails LossError {
+  if loss.amount < 0 { fail :negative_amount }
+  if not (@first_day <= loss.date <= @last_day) { fail :outside_period }
 }
