@@ -107,19 +107,10 @@ pub fn Account.report(edit self, reference: Str, loss: Loss) -> List<Adjustment>
   if @find(reference) is not none { fail :already_reported }
   check_entered(@terms, loss)
 
-  var lines = copy @statement.lines
-  insert_in_order(edit lines, Line {
-    reference,
-    date: loss.date,
-    amount: loss.amount,
-    recovery: 0,
-    reinstated: 0,
-    premium: 0,
-    cover_left: 0,
-  })
-
-  proof order_is_ignored(@terms, losses_of(lines), wanted)
-  @restate(lines)
+  var losses = @losses()
+  at = insert_in_order(edit losses, reference, loss)
+  proof order_is_ignored(@terms, losses, wanted)
+  @restate(losses, :added(at))
 }
 
 // Replaces a loss's date and whole amount. An amount of zero leaves it on the account.
@@ -142,15 +133,15 @@ pub fn Account.revise(edit self, reference: Str, loss: Loss) -> List<Adjustment>
   claim if succeeds { explains(result, old @statement.lines, @statement.lines) }
   claim if succeeds { follows_order(result, @statement.lines) }
 
-  at = @find(reference) else fail :not_on_account
+  from = @find(reference) else fail :not_on_account
   check_entered(@terms, loss)
 
-  var lines = copy @statement.lines
-  proof only_one_goes(lines, at)
-  line = lines.remove(at)
-  insert_in_order(edit lines, Line { ..line, date: loss.date, amount: loss.amount })
-  proof order_is_ignored(@terms, losses_of(lines), wanted)
-  @restate(lines)
+  var losses = @losses()
+  losses.remove(from)
+  proof only_one_goes(@statement.lines, from)
+  to = insert_in_order(edit losses, reference, loss)
+  proof order_is_ignored(@terms, losses, wanted)
+  @restate(losses, :moved(from, to))
 }
 
 // Takes a loss off the account, so that its reference can be reported afresh.
@@ -173,47 +164,45 @@ pub fn Account.withdraw(edit self, reference: Str) -> List<Adjustment> fails Ent
 
   at = @find(reference) else fail :not_on_account
 
-  // A loss of nothing affects no other, and its adjustment comes where it stood.
-  var lines = copy @statement.lines
-  proof only_one_goes(lines, at)
-  lines[at].amount = 0
-  prove losses_of(lines).without(at) == wanted
-  proof nothing_adds_nothing(@terms, losses_of(lines), at)
-  adjustments = @restate(lines)
-  proof nothing_costs_nothing(
-    @terms,
-    @terms.total_cover() - cover_before(@terms, @statement.lines, at),
-    @statement.lines[at].premium,
-    @statement.lines[at].date,
-  )
-
-  // Its line adds nothing to the totals, and leaves the cover as it found it.
-  prove @statement.lines[at].recovery == 0
-    and @statement.lines[at].reinstated == 0
-    and @statement.lines[at].cover_left.units == cover_before(@terms, @statement.lines, at)
-  @statement.lines.remove(at)
-  adjustments
+  var losses = @losses()
+  losses.remove(at)
+  proof only_one_goes(@statement.lines, at)
+  @restate(losses, :removed(at))
 }
 
-// Makes these the account's losses. Each line comes with the figures that it had before the entry.
-fn Account.restate(edit self, lines: [Line]) -> List<Adjustment> fails EntryError {
-  proved require is_in_order(lines), has_unique_references(lines)
-  proved require every line in lines {
-    accepts(@terms, line.loss()) and has_no_negative_figure(line)
-  }
+// What an entry did to the account's order. All the other losses keep theirs.
+type Change = added(Int) | moved(Int, Int) | removed(Int)
+
+// Makes these the account's losses, and returns the adjustments. It's the only place where a
+// statement changes.
+fn Account.restate(edit self, take losses: List<(Text, Loss)>, change: Change) -> List<Adjustment>
+    fails EntryError {
+  proved require can_be_listed(losses), every each in losses { accepts(@terms, each.1) }
+  proved require describes(change, losses_of(@statement.lines), losses)
 
   claim if fails error {
     error == :total_premium_too_large and identical(self, old self)
   }
 
-  claim if fails { premium_due(@terms, losses_of(lines)) > Int.max_value() }
-  claim if succeeds { has_same_losses(@statement.lines, lines) }
-  claim if succeeds { losses_of(@statement.lines) == losses_of(lines) }
-  claim if succeeds { explains(result, lines, @statement.lines) }
-  claim if succeeds { follows_order(result, @statement.lines) }
+  claim if fails { premium_due(@terms, old losses) > Int.max_value() }
+  claim if succeeds { losses_of(@statement.lines) == old losses }
+  claim if succeeds { explains(result, old @statement.lines, @statement.lines) }
+  claim if succeeds {
+    follows_order(result, order_of(change, old @statement.lines, @statement.lines))
+  }
 
-  @statement = statement_of(@terms, lines)
-  adjustments_between(lines, @statement.lines)
+  statement = statement_of(@terms, losses)
+  adjustments = adjustments_between(@statement.lines, statement.lines, change)
+  @statement = statement
+  adjustments
+}
+
+// The losses on the account, in order and with their references, but without their figures.
+fn Account.losses(self) -> List<(Text, Loss)> {
+  claim result == losses_of(@statement.lines)
+  claim can_be_listed(result)
+
+  @statement.lines.map(line => (line.reference, Loss { date: line.date, amount: line.amount }))
 }
 
 fn Account.find(self, reference: Str) -> Int? {
@@ -236,42 +225,45 @@ fn check_entered(terms: Terms, loss: Loss) fails EntryError {
   }
 }
 
-// Text compares by its UTF-8 bytes, which is the order of its Unicode characters.
-fn Line.is_before(self, other: Line) -> Bool {
-  @date < other.date or (@date == other.date and @reference < other.reference)
+// Returns the loss's place, by date and then by reference. Text compares by its UTF-8 bytes, which
+// is the order of its Unicode characters.
+fn insert_in_order(edit losses: List<(Text, Loss)>, reference: Str, loss: Loss) -> Int {
+  proved require can_be_listed(losses)
+  proved require reference != "", every each in losses { each.0 != reference }
+
+  claim can_be_listed(losses)
+  claim is_permutation(losses, old losses + [(reference, loss)])
+  claim 0 <= result < losses.size
+  claim losses[result] == (reference, loss) and losses.without(result) == old losses
+
+  first_later = losses.find_where(((other_reference, other)) => {
+    loss.date < other.date or (loss.date == other.date and reference < other_reference)
+  })
+
+  at = first_later else losses.size
+  losses.insert(at, (reference, loss))
+  at
 }
 
-fn insert_in_order(edit lines: List<Line>, take line: Line) {
-  proved require is_in_order(lines), has_unique_references(lines)
-  proved require line.reference != "", not has_reference(lines, line.reference)
+// Settles the losses on a fresh layer, in the order given.
+fn statement_of(terms: Terms, take losses: List<(Text, Loss)>) -> Statement fails EntryError {
+  proved require terms.is_valid(), can_be_listed(losses)
+  proved require every each in losses { accepts(terms, each.1) }
 
-  claim is_in_order(lines) and has_unique_references(lines)
-  claim is_permutation(lines, old lines + [line])
-  claim is_permutation(losses_of(lines), losses_of(old lines) + [(line.reference, line.loss())])
-
-  at = lines.find_where(other => line.is_before(other)) else lines.size
-  lines.insert(at, line)
-}
-
-// Settles the lines' losses on a fresh layer, in the order given.
-fn statement_of(terms: Terms, lines: [Line]) -> Statement fails EntryError {
-  proved require terms.is_valid(), is_in_order(lines)
-  proved require every line in lines { accepts(terms, line.loss()) }
+  spec all = old losses
 
   claim if fails error { error == :total_premium_too_large }
-  claim if fails { premium_due(terms, losses_of(lines)) > Int.max_value() }
-  claim if succeeds {
-    result.total_premium.units == premium_due(terms, losses_of(lines))
-  }
-
-  claim if succeeds { has_same_losses(result.lines, lines) }
+  claim if fails { premium_due(terms, all) > Int.max_value() }
+  claim if succeeds { result.total_premium.units == premium_due(terms, all) }
+  claim if succeeds { losses_of(result.lines) == all }
   claim if succeeds { is_settled(terms, result.lines) and adds_up(terms, result) }
 
   var layer = Layer.new(terms) catch _ { never }
   var settled = List<Line>(), total_reinstated: Money = 0, total_premium: Money = 0
-  for done, line in lines {
+  settled.reserve(losses.size)
+  for done, (reference, loss) in take losses {
     // The lines so far make a right statement of their own.
-    invariant has_same_losses(settled, lines[..done]) and is_settled(terms, settled)
+    invariant losses_of(settled) == all[..done] and is_settled(terms, settled)
     invariant layer.terms == terms
     invariant layer.recovered.units == terms.total_cover() - cover_before(terms, settled, done)
     invariant layer.recovered.units == settled.sum(each => each.recovery.units)
@@ -281,18 +273,19 @@ fn statement_of(terms: Terms, lines: [Line]) -> Statement fails EntryError {
     // The premium so far is what's due, and later losses only add to it, so it's safe to stop
     // early.
     invariant layer.recovered.units
-      == min(lines[..done].sum(each => terms.part_in_layer(each.loss())), terms.total_cover())
-    invariant total_premium.units == premium_due(terms, losses_of(lines[..done]))
+      == min(all[..done].sum(each => terms.part_in_layer(each.1)), terms.total_cover())
+    invariant total_premium.units == premium_due(terms, all[..done])
 
     spec earlier = layer.recovered.units
-    paid = layer.settle(Loss { date: line.date, amount: line.amount }) catch _ { never }
+    paid = layer.settle(loss) catch _ { never }
+    Loss { date, amount } = loss
     Settlement { recovery, reinstated, premium, cover_left } = paid
-    proof only_one_premium(terms, earlier, premium, reinstated, line.date)
-    proof next_premium(terms, lines, done)
-    proof premium_never_falls(terms, lines, done + 1)
+    proof only_one_premium(terms, earlier, premium, reinstated, loss.date)
+    proof next_premium(terms, all, done)
+    proof premium_never_falls(terms, all, done + 1)
     total_reinstated += reinstated
     total_premium = total_premium.checked_add(premium) else fail :total_premium_too_large
-    settled.push(Line { ..line, recovery, reinstated, premium, cover_left })
+    settled.push(Line { reference, date, amount, recovery, reinstated, premium, cover_left })
   }
 
   Statement {
@@ -304,24 +297,47 @@ fn statement_of(terms: Terms, lines: [Line]) -> Statement fails EntryError {
   }
 }
 
-// Both lists have the same losses in the same order. The premiums have already been rounded, so
-// their differences add up without drifting.
-fn adjustments_between(before: [Line], after: [Line]) -> List<Adjustment> {
-  proved require has_same_losses(after, before), has_unique_references(after)
+// What a loss is paid and charged.
+data Figures { recovery: Money = 0, reinstated: Money = 0, premium: Money = 0 }
+
+fn Line.figures(self) -> Figures {
+  Figures { recovery: @recovery, reinstated: @reinstated, premium: @premium }
+}
+
+// The premiums have already been rounded, so their differences add up without drifting.
+fn adjustments_between(before: [Line], after: [Line], change: Change) -> List<Adjustment> {
+  proved require has_unique_references(before), has_unique_references(after)
   proved require every line in before { has_no_negative_figure(line) }
   proved require every line in after { has_no_negative_figure(line) }
+  proved require describes(change, losses_of(before), losses_of(after))
 
   claim explains(result, before, after)
-  claim follows_order(result, after)
+  claim follows_order(result, order_of(change, before, after))
+
+  // A withdrawn loss is adjusted where it stood, and any other where it now stands.
+  order = if change is :removed(_) { before } else { after }
+
+  // Line up the old figures with the new. A loss that isn't on a statement has figures of zero.
+  var was = before.map(Line.figures), now = after.map(Line.figures)
+  match change {
+    :added(at) => was.insert(at, Figures {})
+    :moved(from, to) => was.insert(to, was.remove(from))
+    :removed(at) => now.insert(at, Figures {})
+  }
+
+  prove are_figures_of(was, order, before)
+  prove are_figures_of(now, order, after)
+  prove every line in before { has_reference(order, line.reference) }
+  prove every line in after { has_reference(order, line.reference) }
 
   var adjustments = List<Adjustment>()
-  for at, line in after {
-    invariant explains(adjustments, before[..at], after[..at])
-    invariant follows_order(adjustments, after[..at])
+  for at, line in order {
+    invariant explains_some(adjustments, before, after, order[..at])
+    invariant follows_order(adjustments, order[..at])
 
-    recovery = line.recovery - before[at].recovery
-    reinstated = line.reinstated - before[at].reinstated
-    premium = line.premium - before[at].premium
+    recovery = now[at].recovery - was[at].recovery
+    reinstated = now[at].reinstated - was[at].reinstated
+    premium = now[at].premium - was[at].premium
     if recovery != 0 or reinstated != 0 or premium != 0 {
       adjustments.push(Adjustment { reference: line.reference, recovery, reinstated, premium })
     }

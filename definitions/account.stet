@@ -40,6 +40,32 @@ pub spec fn is_in_order(lines: [Line]) -> Bool {
   }
 }
 
+// Whether a statement could list these losses: they're in order, and each has its own reference.
+spec fn can_be_listed(losses: [(Text, Loss)]) -> Bool {
+  every j in 0..losses.size {
+    losses[j].0 != "" and every i in 0..j {
+      losses[i].0 != losses[j].0 and comes_before(losses[i], losses[j])
+    }
+  }
+}
+
+// Whether the change is all that happened to the order of these losses.
+spec fn describes(change: Change, before: [(Text, Loss)], after: [(Text, Loss)]) -> Bool {
+  match change {
+    :added(at) => 0 <= at < after.size and after.without(at) == before
+    :moved(from, to) => 0 <= from < before.size
+      and 0 <= to < after.size
+      and after[to].0 == before[from].0
+      and after.without(to) == before.without(from)
+    :removed(at) => 0 <= at < before.size and before.without(at) == after
+  }
+}
+
+// The lines whose order the adjustments follow.
+spec fn order_of(change: Change, before: [Line], after: [Line]) -> [Line] {
+  if change is :removed(_) { before } else { after }
+}
+
 pub spec fn has_same_losses(a: [Line], b: [Line]) -> Bool {
   a.size == b.size and every at in 0..a.size {
     a[at].reference == b[at].reference and a[at].date == b[at].date and a[at].amount == b[at].amount
@@ -166,6 +192,33 @@ pub spec fn explains(adjustments: [Adjustment], before: [Line], after: [Line]) -
           == listed(after, reference, figure) - listed(before, reference, figure)
       }
     }
+}
+
+// The same, for just the references in `done`.
+spec fn explains_some(
+  adjustments: [Adjustment],
+  before: [Line],
+  after: [Line],
+  done: [Line],
+) -> Bool {
+  adjustments.all(each => each.recovery != 0 or each.reinstated != 0 or each.premium != 0)
+    and every reference: Text {
+      every figure: Figure {
+        difference = listed(after, reference, figure) - listed(before, reference, figure)
+        adjusted(adjustments, reference, figure)
+          == if has_reference(done, reference) { difference } else { 0 }
+      }
+    }
+}
+
+// Whether these are the figures that `lines` has for each of the references in `order`.
+spec fn are_figures_of(figures: [Figures], order: [Line], lines: [Line]) -> Bool {
+  figures.size == order.size and every at, each in figures {
+    each.recovery >= 0 and each.reinstated >= 0 and each.premium >= 0 and every figure: Figure {
+      pick(figure, each.recovery, each.reinstated, each.premium)
+        == listed(lines, order[at].reference, figure)
+    }
+  }
 }
 
 // Whether the adjustments are for some of these lines, once each and in their order.

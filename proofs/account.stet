@@ -2,18 +2,12 @@
 
 part of account
 
-// Reinstating nothing is free, so dropping a withdrawn loss's line leaves the total as it is.
-proof fn nothing_costs_nothing(terms: Terms, earlier: Int, premium: Money, date: Date) {
-  require terms.is_valid(), terms.is_premium_after(earlier, premium, 0, date)
-
-  claim premium == 0
-}
-
 // Leaving out a reference leaves out just its own line.
 proof fn only_one_goes(lines: [Line], at: Int) {
   require has_unique_references(lines), 0 <= at < lines.size
 
   claim lines.filter(line => line.reference != lines[at].reference) == lines.without(at)
+  claim losses_but(lines, lines[at].reference) == losses_of(lines).without(at)
 }
 
 proof fn one_rounding(premium: Int, numerator: Int, denominator: Int) {
@@ -61,28 +55,25 @@ proof fn last_premium(terms: Terms, losses: [(Text, Loss)], last: (Text, Loss)) 
   )
 }
 
-proof fn next_premium(terms: Terms, lines: [Line], at: Int) {
-  require is_in_order(lines), 0 <= at < lines.size
+proof fn next_premium(terms: Terms, losses: [(Text, Loss)], at: Int) {
+  require can_be_listed(losses), 0 <= at < losses.size
 
-  claim premium_due(terms, losses_of(lines[..at + 1]))
-    == premium_due(terms, losses_of(lines[..at])) + premium_of_loss(
-      terms,
-      lines[at].loss(),
-      lines[..at].sum(each => terms.part_in_layer(each.loss())),
-    )
+  claim premium_due(terms, losses[..at + 1])
+    == premium_due(terms, losses[..at])
+      + premium_of_loss(terms, losses[at].1, losses[..at].sum(each => terms.part_in_layer(each.1)))
 
-  last_premium(terms, losses_of(lines[..at]), (lines[at].reference, lines[at].loss()))
+  last_premium(terms, losses[..at], losses[at])
 }
 
-proof fn premium_never_falls(terms: Terms, lines: [Line], done: Int) {
-  require is_in_order(lines), 0 <= done <= lines.size
-  decreases lines.size - done
+proof fn premium_never_falls(terms: Terms, losses: [(Text, Loss)], done: Int) {
+  require can_be_listed(losses), 0 <= done <= losses.size
+  decreases losses.size - done
 
-  claim premium_due(terms, losses_of(lines[..done])) <= premium_due(terms, losses_of(lines))
+  claim premium_due(terms, losses[..done]) <= premium_due(terms, losses)
 
-  if done < lines.size {
-    next_premium(terms, lines, done)
-    premium_never_falls(terms, lines, done + 1)
+  if done < losses.size {
+    next_premium(terms, losses, done)
+    premium_never_falls(terms, losses, done + 1)
   }
 }
 
@@ -92,19 +83,4 @@ proof fn order_is_ignored(terms: Terms, a: [(Text, Loss)], b: [(Text, Loss)]) {
   claim premium_due(terms, a) == premium_due(terms, b)
 
   prove every each in a { part_before(terms, a, each) == part_before(terms, b, each) }
-}
-
-proof fn nothing_adds_nothing(terms: Terms, losses: [(Text, Loss)], at: Int) {
-  require terms.is_valid(), 0 <= at < losses.size, losses[at].1.amount == 0
-
-  claim premium_due(terms, losses) == premium_due(terms, losses.without(at))
-
-  rest = losses.without(at)
-
-  prove every earlier: Int { premium_after(terms, earlier, 0, losses[at].1.date) == 0 }
-  sum_same(
-    rest,
-    each => premium_of_loss(terms, each.1, part_before(terms, losses, each)),
-    each => premium_of_loss(terms, each.1, part_before(terms, rest, each)),
-  )
 }
