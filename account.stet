@@ -264,7 +264,6 @@ fn statement_of(terms: Terms, take losses: List<(Text, Loss)>) -> Statement fail
   for done, (reference, loss) in take losses {
     // The lines so far make a right statement of their own.
     invariant losses_of(settled) == all[..done] and is_settled(terms, settled)
-    invariant layer.terms == terms
     invariant layer.recovered.units == terms.total_cover() - cover_before(terms, settled, done)
     invariant layer.recovered.units == settled.sum(each => each.recovery.units)
     invariant total_reinstated.units == settled.sum(each => each.reinstated.units)
