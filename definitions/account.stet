@@ -41,7 +41,9 @@ pub spec fn is_in_order(lines: [Line]) -> Bool {
 }
 
 // Whether a statement could list these losses: they're in order, and each has its own reference.
+// It's opaque because it would otherwise slow down a caller's proofs about an entry.
 spec fn can_be_listed(losses: [(Text, Loss)]) -> Bool {
+  opaque
   every j in 0..losses.size {
     losses[j].0 != "" and every i in 0..j {
       losses[i].0 != losses[j].0 and comes_before(losses[i], losses[j])
@@ -132,7 +134,7 @@ pub spec fn premium_of_loss(terms: Terms, loss: Loss, earlier: Int) -> Int {
   )
 }
 
-// The one premium that `Terms.is_premium_after` accepts. It can be more than Money holds.
+// The one premium that `Terms.is_premium_after` accepts.
 pub spec fn premium_after(terms: Terms, earlier: Int, reinstated: Int, date: Date) -> Int {
   opaque
 
