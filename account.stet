@@ -1,5 +1,6 @@
 // An account of losses that come in late, change or are withdrawn. After each entry, a fresh layer
-// settles all of its losses again, so nothing depends on the entries that came before.
+// settles all of its losses again, so nothing depends on the entries that came before. The words
+// that its claims use are in definitions/account.stet, and its lemmas are in proofs/account.stet.
 
 must not panic
 
@@ -324,6 +325,7 @@ fn adjustments_between(before: [Line], after: [Line], change: Change) -> List<Ad
     :removed(at) => now.insert(at, Figures {})
   }
 
+  // Both lists now follow `order`, which has every reference on either statement.
   prove are_figures_of(was, order, before)
   prove are_figures_of(now, order, after)
   prove every line in before { has_reference(order, line.reference) }

@@ -10,6 +10,7 @@ proof fn only_one_goes(lines: [Line], at: Int) {
   claim losses_but(lines, lines[at].reference) == losses_of(lines).without(at)
 }
 
+// Only one whole number is the rounding of a fraction.
 proof fn one_rounding(premium: Int, numerator: Int, denominator: Int) {
   require numerator >= 0, denominator > 0, rounding.is_half_even(premium, numerator, denominator)
 
@@ -55,6 +56,7 @@ proof fn last_premium(terms: Terms, losses: [(Text, Loss)], last: (Text, Loss)) 
   )
 }
 
+// The same, for the next of some losses that are in order.
 proof fn next_premium(terms: Terms, losses: [(Text, Loss)], at: Int) {
   require can_be_listed(losses), 0 <= at < losses.size
 
@@ -65,6 +67,7 @@ proof fn next_premium(terms: Terms, losses: [(Text, Loss)], at: Int) {
   last_premium(terms, losses[..at], losses[at])
 }
 
+// The premium for the first few losses is no more than that for them all.
 proof fn premium_never_falls(terms: Terms, losses: [(Text, Loss)], done: Int) {
   require can_be_listed(losses), 0 <= done <= losses.size
   decreases losses.size - done
@@ -77,6 +80,7 @@ proof fn premium_never_falls(terms: Terms, losses: [(Text, Loss)], done: Int) {
   }
 }
 
+// The total premium doesn't depend on the order that the losses are given in.
 proof fn order_is_ignored(terms: Terms, a: [(Text, Loss)], b: [(Text, Loss)]) {
   require is_permutation(a, b)
 

@@ -44,6 +44,7 @@ proof fn Terms.spans_two_of(self, count: Int, earlier: Int, amount: Int, number:
   }
 }
 
+// An amount's prices come to at most the full price, and to just that if none are listed.
 proof fn Terms.at_most_full_price(self, earlier: Int, amount: Int) {
   require @is_valid(), earlier >= 0, 0 <= amount <= @limit.units
   require amount == 0 or earlier + amount <= @limit.units * @reinstatements
