@@ -336,12 +336,13 @@ fn adjustments_between(before: [Line], after: [Line], change: Change) -> List<Ad
     invariant explains_some(adjustments, before, after, order[..at])
     invariant follows_order(adjustments, order[..at])
 
-    recovery = now[at].recovery - was[at].recovery
-    reinstated = now[at].reinstated - was[at].reinstated
-    premium = now[at].premium - was[at].premium
-    if recovery != 0 or reinstated != 0 or premium != 0 {
-      adjustments.push(Adjustment { reference: line.reference, recovery, reinstated, premium })
-    }
+    if now[at] == was[at] { continue }
+    adjustments.push(Adjustment {
+      reference: line.reference,
+      recovery: now[at].recovery - was[at].recovery,
+      reinstated: now[at].reinstated - was[at].reinstated,
+      premium: now[at].premium - was[at].premium,
+    })
   }
 
   adjustments

@@ -229,8 +229,9 @@ pub fn Layer.settle(edit self, loss: Loss) -> Settlement fails LossError {
   Settlement { recovery, reinstated, premium, cover_left: @cover_left() }
 }
 
-// The one place where a loss is checked, for a layer and for an account.
-internal fn Terms.check_loss(self, loss: Loss) fails LossError {
+// The one place where a loss is checked, for a layer and for an account. Without `inline`,
+// `Layer.settle` runs about a twentieth more instructions.
+internal inline fn Terms.check_loss(self, loss: Loss) fails LossError {
   if loss.amount < 0 { fail :negative_amount }
   if not (@first_day <= loss.date <= @last_day) { fail :outside_period }
 }
